@@ -1,0 +1,64 @@
+// The week's grid: one curb rule for each half hour. The week repeats, so Sunday runs into Monday.
+
+pub const days_per_week = 7
+pub const slots_per_day = 48
+pub const slots_per_week = days_per_week * slots_per_day
+pub const minutes_per_slot = 30
+pub const minutes_per_day = slots_per_day * minutes_per_slot
+pub const minutes_per_week = slots_per_week * minutes_per_slot
+
+pub type Day = Int where 0 <= it < days_per_week  // Monday is 0.
+
+// A half hour of the week, and a minute of it. Both count from the start of Monday.
+pub type Slot = Int where 0 <= it < slots_per_week
+pub type Minute = Int where 0 <= it < minutes_per_week
+
+pub const longest_limit = 240
+pub type LimitMinutes = Int where 1 <= it <= longest_limit
+
+// How long one vehicle may stay in a paid or a loading period.
+pub table Limit | minutes: LimitMinutes? | label: Str {
+  unlimited     | none                   | "NO LIMIT"
+  quarter_hour  | 15                     | "15 MIN"
+  half_hour     | 30                     | "30 MIN"
+  one_hour      | 60                     | "1 HR"
+  two_hours     | 120                    | "2 HR"
+  three_hours   | 180                    | "3 HR"
+  four_hours    | 240                    | "4 HR"
+}
+
+pub type Rule = free | no_parking | loading(Limit) | permit | paid(Limit)
+
+// Every rule, the strictest first, which is the order that drivers expect on a sign.
+pub const all_rules: List<Rule> = [Rule.no_parking]
+  + Limit.all.map(limit => Rule.loading(limit))
+  + [Rule.permit]
+  + Limit.all.map(limit => Rule.paid(limit))
+  + [Rule.free]
+
+pub fn Rule.limit(self) -> Limit {
+  match self {
+    :loading(limit) | :paid(limit) => limit
+    :free | :no_parking | :permit => :unlimited
+  }
+}
+
+// The rule's name on a sign, such as "2 HR PAID PARKING".
+pub fn Rule.heading(self) -> Text {
+  kind = match self {
+    :free => "FREE PARKING"
+    :no_parking => "NO PARKING"
+    :loading(_) => "LOADING ONLY"
+    :permit => "PERMIT ONLY"
+    :paid(_) => "PAID PARKING"
+  }
+
+  if @limit() == :unlimited { kind } else { "{@limit().label} {kind}" }
+}
+
+pub data Week { rules: [Rule; slots_per_week] = [:free; slots_per_week] }
+
+// Returns the slot that's this many half hours after the start of Monday, or before it.
+pub fn wrap_slot(half_hours: Int) -> Slot { half_hours.floor_mod(slots_per_week) }
+
+pub fn day_of(slot: Slot) -> Day { slot / slots_per_day }

@@ -13,3 +13,12 @@ test "Sunday runs into Monday" {
   expect wrap_slot(336) == 0 and wrap_slot(-1) == 335
   expect day_of(47) == 0 and day_of(48) == 1 and day_of(335) == 6
 }
+
+test "a limit lasts as long as its label says" {
+  limit = each(Limit.all)
+  expect limit.label == match limit.minutes {
+    none => "NO LIMIT"
+    some(minutes) if minutes % 60 == 0 => "{minutes / 60} HR"
+    some(minutes) => "{minutes} MIN"
+  }
+}

@@ -1,0 +1,33 @@
+// Weeks for the tests of every module.
+import ./week { Day, Rule, Week, wrap_slot }
+
+pub const mon = 0
+pub const tue = 1
+pub const wed = 2
+pub const thu = 3
+pub const fri = 4
+pub const sat = 5
+pub const sun = 6
+
+// Paints the same hours on each day from `first` to `last`. Hours past 24 fall on the days after.
+pub data Block { rule: Rule, first: Day, last: Day, from: Int, to: Int }
+
+pub fn hours(rule: Rule, first: Day, last: Day, from: Int, to: Int) -> Block {
+  half_hours(rule, first, last, from * 2, to * 2)
+}
+
+pub fn half_hours(rule: Rule, first: Day, last: Day, from: Int, to: Int) -> Block {
+  Block { rule, first, last, from, to }
+}
+
+// Later blocks are painted over earlier ones.
+pub fn week_of(blocks: [Block]) -> Week {
+  var painted = Week {}
+  for block in blocks {
+    for day in block.first..=block.last {
+      for time in block.from..block.to { painted.rules[wrap_slot(day * 48 + time)] = block.rule }
+    }
+  }
+
+  painted
+}

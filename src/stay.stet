@@ -1,0 +1,105 @@
+// How long a driver who arrives at a given minute may stay.
+import ./week {
+  Minute, Rule, Week, longest_limit, minutes_per_slot, minutes_per_week, slots_per_week,
+}
+
+pub table Driver | title: Str {
+  not_paying     | "Not paying"
+  paying         | "Paying"
+  permit_holder  | "Permit holder"
+  delivery       | "Delivery"
+}
+
+pub table may_use(driver: Driver, rule: Rule) -> Bool {
+  _              | :free       => true
+  :paying        | :paid(_)    => true
+  :permit_holder | :permit     => true
+  :delivery      | :loading(_) => true
+  _              | _           => false
+}
+
+// The first minute at which the vehicle may not be there, and the rule that's in force then.
+// `minute` counts from the start of the week of arrival, so it can be past that week's end.
+pub data Deadline { minute: Size, rule: Rule }
+
+// A stay that's lawful for this long is lawful for ever, since the week repeats.
+const horizon = minutes_per_week + longest_limit
+
+// Returns when the driver has to be gone, or none if they never do. It's `arrival` itself if they
+// may not park at all.
+pub fn leave_by(week: Week, driver: Driver, arrival: Minute) -> Deadline? {
+  claim every minute: Int {
+    if arrival <= minute and is_before(minute, result) { is_lawful(week, driver, arrival, minute) }
+  }
+
+  claim if result is some(deadline) {
+    deadline.minute >= arrival
+      and deadline.rule == rule_at(week, deadline.minute)
+      and not is_lawful(week, driver, arrival, deadline.minute)
+  }
+
+  // The rule that the vehicle stands under, and the minute that it began to.
+  var rule = week.rules[arrival / minutes_per_slot], since: Int = arrival
+  for minute in arrival..arrival + horizon {
+    invariant arrival <= since <= minute
+    invariant every past in since..minute { rule_at(week, past) == rule }
+    invariant since == arrival or rule_at(week, since - 1) != rule
+    invariant every past in arrival..minute { is_lawful(week, driver, arrival, past) }
+
+    current = week.rules[minute / minutes_per_slot % slots_per_week]
+    if current != rule { (rule, since) = (current, minute) }
+
+    is_over_limit = rule.limit().minutes is some(limit) and minute - since >= limit
+    if is_over_limit or not may_use(driver, rule) { return Deadline { minute, rule } }
+  }
+
+  prove every minute: Int {
+    if arrival <= minute { is_lawful(week, driver, arrival, minute) }
+  } by {
+    lawful_for_ever(week, driver, arrival, minute)
+  }
+
+  none
+}
+
+spec fn is_before(minute: Int, deadline: Deadline?) -> Bool {
+  if deadline is some(due) { minute < due.minute } else { true }
+}
+
+spec fn rule_at(week: Week, minute: Int) -> Rule { week.rules[minute.floor_div(30).floor_mod(336)] }
+
+// Whether a vehicle that has stood there since `arrival` may still be there during `minute`.
+spec fn is_lawful(week: Week, driver: Driver, arrival: Int, minute: Int) -> Bool {
+  may_use(driver, rule_at(week, minute)) and not has_used_up_limit(week, arrival, minute)
+}
+
+spec fn has_used_up_limit(week: Week, arrival: Int, minute: Int) -> Bool {
+  rule = rule_at(week, minute)
+  rule.limit().minutes is some(limit)
+    and arrival <= minute - limit
+    and every past in minute - limit..minute { rule_at(week, past) == rule }
+}
+
+proof fn lawful_for_ever(week: Week, driver: Driver, arrival: Int, minute: Int) {
+  require arrival <= minute
+  require every past in arrival..arrival + horizon { is_lawful(week, driver, arrival, past) }
+  claim is_lawful(week, driver, arrival, minute)
+  decreases minute - arrival
+
+  if minute >= arrival + horizon {
+    lawful_for_ever(week, driver, arrival, minute - minutes_per_week)
+    prove every past in minute - horizon..=minute {
+      rule_at(week, past) == rule_at(week, past + minutes_per_week)
+    }
+  }
+}
+
+// The harm, from the driver's side: one who obeys the time shown is never towed from a no-parking
+// period, or ticketed in a period that's kept for someone else.
+pub proof fn never_towed(week: Week, driver: Driver, arrival: Minute, minute: Int) {
+  require arrival <= minute and is_before(minute, leave_by(week, driver, arrival))
+  claim rule_at(week, minute) != :no_parking
+  claim if rule_at(week, minute) is :permit { driver == :permit_holder }
+  claim if rule_at(week, minute) is :loading(_) { driver == :delivery }
+  claim if rule_at(week, minute) is :paid(_) { driver == :paying }
+}

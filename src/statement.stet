@@ -1,0 +1,44 @@
+// One line of a sign, as data.
+import ./week { Day, Rule, Slot, days_per_week, slots_per_day, slots_per_week, wrap_slot }
+
+pub type TimeOfDay = Int where 0 <= it < slots_per_day  // in half hours
+pub type Length = Int where 1 <= it <= slots_per_week
+
+// Whether each day is included, from Monday on.
+pub type Days = [Bool; days_per_week]
+
+pub const every_day: Days = [true; days_per_week]
+pub const no_days: Days = [false; days_per_week]
+
+pub fn only(day: Day) -> Days {
+  var days = no_days
+  days[day] = true
+  days
+}
+
+pub fn day_count(days: Days) -> Size { days.count(is_included => is_included) }
+
+// The same hours on each of some days. They belong to the day that they start on, and may run into
+// the next. A period of more than 24 hours, such as a weekend, starts on just one day.
+pub data Period { days: Days, start: TimeOfDay, length: Length }
+  where day_count(days) == 1 or (day_count(days) > 1 and length <= slots_per_day)
+
+pub const all_times = Period { days: every_day, start: 0, length: slots_per_day }
+
+// One unbroken stretch of the week.
+pub fn stretch(first: Slot, length: Length) -> Period {
+  Period { days: only(first / slots_per_day), start: first % slots_per_day, length }
+}
+
+pub fn Period.slots(self) -> List<Slot> {
+  var slots = List<Slot>()
+  for day, is_included in @days {
+    if not is_included { continue }
+    for offset in 0..@length { slots.push(wrap_slot(day * slots_per_day + @start + offset)) }
+  }
+
+  slots
+}
+
+// With `has_exceptions`, the lines above this one win wherever they overlap it.
+pub data Statement { rule: Rule, period: Period, has_exceptions: Bool = false }

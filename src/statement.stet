@@ -2,7 +2,7 @@
 import ./week { Day, Rule, Slot, days_per_week, slots_per_day, slots_per_week, wrap_slot }
 
 pub type TimeOfDay = Int where 0 <= it < slots_per_day  // in half hours
-pub type Length = Int where 1 <= it <= slots_per_week
+pub type Length = Int where 1 <= it < slots_per_week    // The whole week is `all_times`.
 
 // Whether each day is included, from Monday on.
 pub type Days = [Bool; days_per_week]

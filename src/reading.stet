@@ -1,0 +1,125 @@
+// Reads a sign's text back into a grid, as a driver would. It checks the code that writes signs, so
+// it works out days and times from the words alone, and shares none of that arithmetic.
+import arrays
+import ./week {
+  Day, Rule, Slot, Week, all_rules, days_per_week, slots_per_day, slots_per_week, wrap_slot,
+}
+import ./wording { day_names }
+
+pub table Problem | message: LogLine {
+  bad_rule        | "expected a rule and a colon, such as NO PARKING:"
+  bad_days        | "expected days, such as MON-FRI"
+  bad_times       | "expected times on the hour or half hour, such as 9AM-5:30PM"
+  contradiction   | "it contradicts a line above it"
+}
+
+pub data Unreadable { line_number: Size, problem: Problem }
+
+// Any time that the sign doesn't mention is free.
+pub fn read_sign(text: Str) -> Week {
+  var posted: [Rule?; slots_per_week] = [none; slots_per_week]
+  for index, line in text.upper_ascii().lines() {
+    if line.is_blank() { continue }
+    post_line(edit posted, line.trim()) catch problem {
+      fail Unreadable { line_number: index + 1, problem }
+    }
+  }
+
+  Week { rules: arrays.map(posted, rule => rule else :free) }
+}
+
+fn post_line(edit posted: [Rule?; slots_per_week], line: Str) {
+  (heading, some(rest)) = line.cut(':') else fail Problem.bad_rule
+  rule = all_rules.first_where(known => known.heading() == heading) else fail Problem.bad_rule
+  when = rest.trim()
+  gives_way = when == "ALL OTHER TIMES" or when.ends_with(" (EXCEPT AS ABOVE)")
+  for slot in read_period(when.trim_suffix(" (EXCEPT AS ABOVE)")) {
+    match posted[slot] {
+      none => posted[slot] = rule
+      some(above) => if above != rule and not gives_way { fail Problem.contradiction }
+    }
+  }
+}
+
+fn read_period(text: Str) -> List<Slot> {
+  if text is "AT ALL TIMES" | "ALL OTHER TIMES" { return slots_between(0, slots_per_week) }
+
+  if text.cut_text(" TO ") is (from, some(to)) {
+    (start, end) = (read_day_and_time(from), read_day_and_time(to))
+    length = wrap_slot(end - start)
+    if length == 0 { fail Problem.bad_times }  // It could mean no time, or the whole week.
+    return slots_between(start, start + length)
+  }
+
+  (days, some(hours)) = text.cut_last(',') else fail Problem.bad_days
+  (start, end) = read_hours(hours.trim())
+  read_days(days)
+    .flat_map(day => slots_between(day * slots_per_day + start, day * slots_per_day + end))
+}
+
+fn slots_between(start: Int, end: Int) -> List<Slot> {
+  List.filled_by(end - start, offset => wrap_slot(start + offset))
+}
+
+// Reads "FRI 6PM" as half hours since the start of Monday.
+fn read_day_and_time(text: Str) -> Int {
+  (day, some(time)) = text.cut(' ') else fail Problem.bad_times
+  read_day(day) * slots_per_day + read_time(time)
+}
+
+// Returns the start and the end, in half hours since the start of the day that's named.
+fn read_hours(text: Str) -> (Int, Int) {
+  if text == "ALL DAY" { return (0, slots_per_day) }
+
+  (from, some(to)) = text.cut('-') else fail Problem.bad_times
+  start = read_time(from)
+  end = if to.strip_suffix(" NEXT DAY") is some(time) {
+    slots_per_day + read_time(time)
+  } else {
+    read_time(to)
+  }
+
+  if end <= start { fail Problem.bad_times }
+  (start, end)
+}
+
+fn read_time(text: Str) -> Int {
+  if text == "NOON" { return 24 }
+  if text == "MIDNIGHT" { return 48 }
+
+  dial = text.strip_suffix("AM") else text.strip_suffix("PM") else fail Problem.bad_times
+  (digits, minutes) = dial.cut(':')
+  hour = digits.parse_digits(10) else fail Problem.bad_times
+  if not 1 <= hour <= 12 { fail Problem.bad_times }
+
+  half = match minutes else "00" {
+    "00" => 0
+    "30" => 1
+    else => fail Problem.bad_times
+  }
+
+  Int(hour) % 12 * 2 + half + if text.ends_with("PM") { 24 } else { 0 }
+}
+
+fn read_days(text: Str) -> List<Day> {
+  (included, excluded) = text.cut_text(" EXCEPT ")
+  exceptions = if excluded is some(list) { read_day_list(list) } else { [] }
+  read_day_list(included).filter(day => not exceptions.has(day))
+}
+
+fn read_day_list(text: Str) -> List<Day> {
+  if text == "DAILY" { return read_day_list("MON-SUN") }
+
+  var days = List<Day>()
+  for item in text.replace("&", ",").split(',') {
+    (from, to) = item.trim().cut('-')
+    (first, last) = (read_day(from), read_day(to else from))
+    for offset in 0..=(last - first).floor_mod(days_per_week) {
+      days.push((first + offset) % days_per_week)
+    }
+  }
+
+  days
+}
+
+fn read_day(name: Str) -> Day { day_names.find(name) else fail Problem.bad_days }

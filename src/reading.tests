@@ -1,0 +1,90 @@
+import arrays
+import ./samples { fri, half_hours, hours, mon, sat, sun, thu, tue, wed, week_of }
+import ./statement { Days, Period, Statement, no_days, stretch }
+import ./wording
+
+expect read_sign("") == Week {}
+
+test "it reads days, times and exceptions" {
+  sign = """
+    NO PARKING: MON-FRI EXCEPT WED, 4PM-6:30PM
+    2 HR PAID PARKING: MON-SAT, 9AM-8PM (EXCEPT AS ABOVE)
+    FREE PARKING: SUN, NOON-1PM
+    PERMIT ONLY: ALL OTHER TIMES
+    """
+  expect read_sign(sign) == week_of([
+    hours(:permit, mon, sun, 0, 24),
+    hours(:free, sun, sun, 12, 13),
+    hours(:paid(:two_hours), mon, sat, 9, 20),
+    half_hours(:no_parking, mon, tue, 32, 37),
+    half_hours(:no_parking, thu, fri, 32, 37),
+  ])
+}
+
+test "it reads periods that cross midnight or the end of the week" {
+  expect read_sign("PERMIT ONLY: SUN, 10PM-6AM NEXT DAY")
+    == week_of([hours(:permit, sun, sun, 22, 24), hours(:permit, mon, mon, 0, 6)])
+  expect read_sign("PERMIT ONLY: FRI 6PM TO MON 6AM") == week_of([
+    hours(:permit, fri, fri, 18, 24),
+    hours(:permit, sat, sun, 0, 24),
+    hours(:permit, mon, mon, 0, 6),
+  ])
+}
+
+test "it forgives lower case, blank lines and CR LF" {
+  expect read_sign("\r\n  No parking: Wed, 12:00pm-1pm \r\n")
+    == week_of([hours(:no_parking, wed, wed, 12, 13)])
+}
+
+fn problem_in(line: Str) -> Problem? {
+  _ = read_sign(line) catch e { return e.problem }
+  none
+}
+
+test "it refuses what it would have to guess at" {
+  expect problem_in(each("shopping list", "5 HR PAID PARKING: AT ALL TIMES")) == :bad_rule
+  expect problem_in("NO PARKING: {each("", "MON", "FUN, ALL DAY", "MON-, ALL DAY")}") == :bad_days
+}
+
+test "it refuses times that aren't on the grid, or don't say which day they end on" {
+  times = each("9:15AM-10AM", "13PM-2PM", "0AM-1AM", "9-10", "10PM-6AM", "9AM-9AM", "9AM")
+  expect problem_in("NO PARKING: MON, {times}") == :bad_times
+}
+
+test "it refuses two rules for one time, unless the lower one gives way" {
+  expect read_sign("NO PARKING: MON, 9AM-NOON\n\nPERMIT ONLY: MON, 11AM-1PM") fails Unreadable {
+    line_number: 3,
+    problem: :contradiction,
+  }
+}
+
+fn reads_back(period: Period) -> Bool {
+  read_period(wording.period_text(period)).sorted() == period.slots().sorted()
+}
+
+test "every set of days reads back" {
+  for bits in 1..128 {
+    days: Days = arrays.map([0, 1, 2, 3, 4, 5, 6], day => ((bits >> day) & 1) == 1)
+    for (start, length) in [(0, 48), (18, 18), (44, 16), (12, 48)] {
+      expect reads_back(Period { days, start, length })
+    }
+  }
+}
+
+test "every unbroken stretch of the week reads back" {
+  for first in 0..slots_per_week {
+    for length in 1..slots_per_week { expect reads_back(stretch(first, length)) }
+  }
+}
+
+test "any words are read or refused" (choices: List<u8>) {
+  words = [
+    "MON", "SUN", "DAILY", "-", ", ", " & ", " EXCEPT ", " TO ", " ", "12AM", "11:30PM", "MIDNIGHT",
+    "NOON", " NEXT DAY", "ALL DAY", " (EXCEPT AS ABOVE)", "99999999999999999999PM", "é",
+  ]
+  _ = problem_in("NO PARKING: {choices.map(choice => words[choice % words.size]).join("")}")
+}
+
+test "MIDNIGHT on Sunday to 12AM on Monday is refused, since those are the same moment" {
+  expect problem_in("NO PARKING: SUN MIDNIGHT TO MON 12AM") == :bad_times
+}

@@ -30,6 +30,23 @@ pub fn stretch(first: Slot, length: Length) -> Period {
   Period { days: only(first / slots_per_day), start: first % slots_per_day, length }
 }
 
+// Like a Period's fields, but `start` may be on a later day than the one that it counts from. A
+// stretch of whole days becomes a range of days, which is easier to read.
+pub fn period_of(from_days: Days, start: Size, length: Length) -> Period {
+  is_whole_days = start % slots_per_day == 0 and length % slots_per_day == 0
+  repeats = if is_whole_days { length / slots_per_day } else { 1 }
+
+  var days = no_days
+  for day, is_included in from_days {
+    if not is_included { continue }
+    for repeat in 0..repeats {
+      days[(day + start / slots_per_day + repeat) % days_per_week] = true
+    }
+  }
+
+  Period { days, start: start % slots_per_day, length: length / repeats }
+}
+
 pub fn Period.slots(self) -> List<Slot> {
   var slots = List<Slot>()
   for day, is_included in @days {

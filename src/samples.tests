@@ -1,4 +1,6 @@
 // Weeks for the tests of every module.
+import random
+import ./statement { Period }
 import ./week { Day, Rule, Week, wrap_slot }
 
 pub const mon = 0
@@ -29,5 +31,24 @@ pub fn week_of(blocks: [Block]) -> Week {
     }
   }
 
+  painted
+}
+
+// A rule and the period to paint it on.
+pub data Stroke { rule: Rule, period: Period }
+
+pub fn painted_with(strokes: [Stroke]) -> Week {
+  var painted = Week {}
+  for stroke in strokes {
+    for slot in stroke.period.slots() { painted.rules[slot] = stroke.rule }
+  }
+
+  painted
+}
+
+// Each half hour gets one of these rules at random, which is as ragged as a grid can be.
+pub fn noise(seed: u64, rules: [Rule]) -> Week {
+  var generator = random.new(seed), painted = Week {}
+  for edit rule in painted.rules { rule = rules[generator.below(rules.size)] }
   painted
 }

@@ -1,0 +1,31 @@
+// A grid together with its sign. Only this module can make one, so the two always agree.
+import ./layers
+import ./reading
+import ./statement { Statement }
+import ./week { Week }
+import ./wording
+
+pub type Sign {
+  pub readonly week: Week,
+  pub readonly statements: List<Statement>,
+  // A line for each statement. A curb that's always free needs no sign, so this is empty.
+  pub readonly text: Text,
+}
+  claim reads_as(@text, @week)
+
+// The search for few lines isn't proved, so its answer is read back on every call.
+pub fn Sign.new(week: Week) -> Sign {
+  claim result.week == week
+
+  statements = layers.statements_for(week)
+  text = statements.map(line => "{wording.statement_text(line)}\n").join("")
+  if not reads_as(text, week) { panic("the sign doesn't read back as its grid") }
+  Sign { week, statements, text }
+}
+
+pub fn Sign.line_count(self) -> Size { @statements.size }
+
+fn reads_as(text: Str, week: Week) -> Bool {
+  read_back = reading.read_sign(text) catch _ { return false }
+  read_back == week
+}

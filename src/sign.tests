@@ -1,0 +1,104 @@
+import ./samples {
+  Block, Stroke, fri, hours, mon, noise, painted_with, sat, sun, thu, tue, wed, week_of,
+}
+import ./slot_set { SlotSet }
+import ./week { Rule, all_rules }
+
+const paid = Rule.paid(:unlimited)
+
+fn lines_for(blocks: [Block]) -> List<Text> {
+  Sign(week_of(blocks)).text.lines().map(line => copy line)
+}
+
+test "a free curb needs no sign, and one rule needs one line" {
+  expect lines_for([]).is_empty()
+  expect lines_for([hours(:no_parking, mon, sun, 0, 24)]) == ["NO PARKING: AT ALL TIMES"]
+}
+
+test "a high street, with the strictest rules first" {
+  expect lines_for([
+    hours(:permit, mon, sun, 22, 30),
+    hours(:paid(:two_hours), mon, sat, 9, 20),
+    hours(:loading(:half_hour), mon, fri, 7, 9),
+    hours(:no_parking, mon, fri, 16, 18),
+  ])
+    == [
+      "NO PARKING: MON-FRI, 4PM-6PM",
+      "30 MIN LOADING ONLY: MON-FRI, 7AM-9AM",
+      "PERMIT ONLY: DAILY, 10PM-6AM NEXT DAY",
+      "2 HR PAID PARKING: MON-SAT, 9AM-8PM (EXCEPT AS ABOVE)",
+    ]
+}
+
+test "a stricter rule goes last if that saves lines" {
+  expect lines_for([
+    hours(:no_parking, mon, sun, 0, 24),
+    hours(:loading(:unlimited), mon, fri, 10, 12),
+  ]) == ["LOADING ONLY: MON-FRI, 10AM-NOON", "NO PARKING: ALL OTHER TIMES"]
+}
+
+test "a free hole in a block is an exception" {
+  expect lines_for([hours(paid, mon, fri, 9, 18), hours(:free, wed, wed, 12, 14)])
+    == ["FREE PARKING: WED, NOON-2PM", "PAID PARKING: MON-FRI, 9AM-6PM (EXCEPT AS ABOVE)"]
+}
+
+test "free time is stated if the rest is hard to list" {
+  expect lines_for([
+    hours(:permit, mon, sun, 0, 24),
+    hours(:free, tue, tue, 9, 12),
+    hours(:free, thu, thu, 9, 12),
+    hours(:free, sat, sat, 9, 12),
+    hours(:no_parking, wed, wed, 3, 4),
+  ])
+    == [
+      "NO PARKING: WED, 3AM-4AM",
+      "FREE PARKING: TUE, THU & SAT, 9AM-NOON",
+      "PERMIT ONLY: ALL OTHER TIMES",
+    ]
+}
+
+test "periods cross midnight and the end of the week" {
+  expect lines_for([hours(:no_parking, sun, sun, 23, 25)]) == ["NO PARKING: SUN, 11PM-1AM NEXT DAY"]
+  expect lines_for([hours(:permit, fri, fri, 18, 78)]) == ["PERMIT ONLY: FRI 6PM TO MON 6AM"]
+}
+
+test "the check refuses a sign that's wrong by half an hour, or can't be read" {
+  mornings = week_of([hours(:permit, mon, mon, 9, 12)])
+  expect reads_as("PERMIT ONLY: MON, 9AM-NOON", mornings)
+  expect not reads_as(each("PERMIT ONLY: MON, 9AM-12:30PM", "PERMIT ONLY", ""), mornings)
+}
+
+fn expect_exact(week: Week) {
+  sign = Sign(week)
+  expect reading.read_sign(sign.text) == week
+  expect sign.text.lines().size == sign.line_count()
+
+  // It's never longer than a plain list of the periods.
+  plain = all_rules
+    .filter(rule => rule != :free)
+    .sum(rule => SlotSet.of_rule(week, rule).stretches().size)
+  expect sign.line_count() <= max(plain, 1)
+}
+
+test "any painted grid reads back" (strokes: List<Stroke>) { expect_exact(painted_with(strokes)) }
+
+test "a grid of noise reads back" {
+  few = [Rule.free, Rule.no_parking, paid, paid, paid, paid, paid, paid]
+  for seed in 0..u64(10) {
+    for rules in [few[..2], few[1..3], few[..3], few[..], all_rules[..]] {
+      expect_exact(noise(seed, rules))
+    }
+  }
+}
+
+test "any one period takes one line" (period: statement.Period) {
+  expect Sign(painted_with([Stroke { rule: :permit, period }])).line_count() == 1
+}
+
+test "a rule painted over another takes a line each" (
+  under: statement.Period,
+  over: statement.Period,
+) {
+  strokes = [Stroke { rule: :permit, period: under }, Stroke { rule: paid, period: over }]
+  expect Sign(painted_with(strokes)).line_count() <= 2
+}

@@ -1,0 +1,159 @@
+// Finds small changes to the grid that would save a line. It only proposes them.
+import arrays
+import ./sign { Sign }
+import ./slot_set { SlotSet }
+import ./statement { Days, Period, Statement }
+import ./week { Rule, Week, slots_per_day, slots_per_week, wrap_slot }
+
+// A small change alters at most an hour of any day, and three hours of the week.
+const max_slots_a_day = 2
+const max_slots_a_week = 6
+
+// Each idea takes a whole new sign to judge, and a longer sign takes longer. So ideas are tried,
+// the smallest first, until about this many lines have been written. That's every idea for a sign
+// of ten lines or so, and it keeps the keys quick on a grid of noise.
+const line_budget = 4000
+
+pub type Suggestion { pub readonly before: Sign, pub readonly after: Sign }
+  claim @after.statements.size < @before.statements.size
+  claim is_small_change(@before.week, @after.week)
+
+// One stretch of the week that a suggestion alters.
+pub data Change { when: Period, from: Rule, to: Rule }
+
+// Returns those that save the most lines first, and among those the smallest.
+pub fn suggestions_for(current: Sign) -> List<Suggestion> {
+  claim every suggestion in result { suggestion.before == current }
+
+  var found = List<Suggestion>()
+  ideas = small_ideas(current)
+  for idea in ideas.first_items(line_budget / (current.line_count() + 1)) {
+    if Suggestion.of(current, idea) is some(next) and not found.any(other => other.beats(next)) {
+      found.push(next)
+    }
+  }
+
+  found.sorted_by(suggestion => suggestion.after.line_count())
+}
+
+fn Suggestion.of(before: Sign, changed: Week) -> Suggestion? {
+  if not is_small_change(before.week, changed) { return none }
+  after = Sign(changed)
+  if after.line_count() < before.line_count() { Suggestion { before, after } } else { none }
+}
+
+// Whether this saves as much as the other, by making just a part of its change.
+fn Suggestion.beats(self, other: Suggestion) -> Bool {
+  @lines_saved() >= other.lines_saved() and every slot, rule in @after.week.rules {
+    rule == @before.week.rules[slot] or rule == other.after.week.rules[slot]
+  }
+}
+
+pub fn Suggestion.lines_saved(self) -> Int { @before.line_count() - @after.line_count() }
+
+// Lists everything that would change, in the order of the week.
+pub fn Suggestion.changes(self) -> List<Change> {
+  var slots = Map<(Rule, Rule), SlotSet>(), changes = List<Change>()
+  for slot, from in @before.week.rules {
+    to = @after.week.rules[slot]
+    if from != to { slots.get_or_insert((from, to), SlotSet()).add(slot) }
+  }
+
+  for (from, to), set in slots {
+    for when in set.stretches() { changes.push(Change { when, from, to }) }
+  }
+
+  changes.sorted_by(change => change.when.slots()[0])
+}
+
+fn changed_count(before: Week, after: Week, first: Size, end: Size) -> Int {
+  var count = 0
+  for slot in first..end {
+    if before.rules[slot] != after.rules[slot] { count += 1 }
+  }
+
+  count
+}
+
+fn is_small_change(before: Week, after: Week) -> Bool {
+  changed_count(before, after, 0, slots_per_week) <= max_slots_a_week
+    and every day in 0..week.days_per_week {
+      changed_count(before, after, day * slots_per_day, (day + 1) * slots_per_day)
+        <= max_slots_a_day
+    }
+}
+
+// Returns grids that are close to this one and may have a shorter sign, the closest first.
+fn small_ideas(current: Sign) -> List<Week> {
+  var ideas = Set<Week>()
+  for idea in moved_edges(current.week) + dropped_lines(current) + merged_lines(current) {
+    if idea != current.week and is_small_change(current.week, idea) { ideas.add(idea) }
+  }
+
+  ideas.keys().sorted_by(idea => changed_count(current.week, idea, 0, slots_per_week))
+}
+
+// Moves each place where the rule changes a little earlier, and a little later.
+fn moved_edges(current: Week) -> List<Week> {
+  var ideas = List<Week>()
+  for edge, later in current.rules {
+    earlier = current.rules[wrap_slot(edge - 1)]
+    if earlier == later { continue }
+
+    var sooner = current, delayed = current
+    for step in 0..max_slots_a_day {
+      sooner.rules[wrap_slot(edge - 1 - step)] = later
+      delayed.rules[wrap_slot(edge + step)] = earlier
+      ideas.extend([sooner, delayed])
+    }
+  }
+
+  ideas
+}
+
+fn dropped_lines(current: Sign) -> List<Week> {
+  lines = current.statements
+  List.filled_by(lines.size, index => week_under(lines[..index] + lines[index + 1..]))
+}
+
+// Gives two lines of one rule the same hours, so that one line can name the days of both.
+fn merged_lines(current: Sign) -> List<Week> {
+  var ideas = List<Week>()
+  for second, lower in current.statements {
+    for first, upper in current.statements[..second] {
+      if upper.rule != lower.rule { continue }
+      for period in shared_hours(upper.period, lower.period) {
+        var lines = copy current.statements
+        (lines[first].period, lines[second].period) = (period, period)
+        ideas.push(week_under(lines))
+      }
+    }
+  }
+
+  ideas
+}
+
+// Returns periods on the days of both, which start when either does and end when either does.
+fn shared_hours(a: Period, b: Period) -> List<Period> {
+  days: Days = arrays.filled_by(day => a.days[day] or b.days[day])
+  var periods = List<Period>()
+  for start in [a.start, b.start] {
+    for end in [a.start + a.length, b.start + b.length] {
+      if 1 <= end - start <= slots_per_day {
+        periods.push_unique(Period { days, start, length: end - start })
+      }
+    }
+  }
+
+  periods
+}
+
+// The grid that these lines describe, where a higher one wins.
+fn week_under(lines: [Statement]) -> Week {
+  var painted = Week {}
+  for line in reverse lines {
+    SlotSet.of_period(line.period).each(slot => painted.rules[slot] = line.rule)
+  }
+
+  painted
+}

@@ -1,0 +1,76 @@
+import ./samples {
+  Block, Stroke, fri, half_hours, hours, mon, painted_with, sat, sun, thu, wed, week_of,
+}
+import ./wording { period_text }
+
+const paid = Rule.paid(:unlimited)
+const weekdays = hours(paid, mon, fri, 9, 18)
+
+// The sign that each suggestion would lead to.
+fn offers(blocks: [Block]) -> List<Text> {
+  suggestions_for(Sign(week_of(blocks))).map(suggestion => copy suggestion.after.text.trim())
+}
+
+test "a tidy sign has nothing to suggest" {
+  expect offers([]).is_empty()
+  expect offers([weekdays, hours(:no_parking, wed, wed, 2, 4)]).is_empty()
+}
+
+test "one day's odd start is brought into line" {
+  expect offers([weekdays, half_hours(paid, wed, wed, 17, 18)])[0]
+    == "PAID PARKING: MON-FRI, 9AM-6PM"
+}
+
+test "the weekend's hours can match the week's at both ends" {
+  expect offers([weekdays, half_hours(paid, sat, sun, 19, 35)]) == ["PAID PARKING: DAILY, 9AM-6PM"]
+}
+
+test "either group of days can give way, and the smaller change comes first" {
+  expect offers([hours(paid, mon, thu, 9, 18), half_hours(paid, fri, sat, 18, 37)])
+    == ["PAID PARKING: MON-SAT, 9AM-6PM", "PAID PARKING: MON-SAT, 9AM-6:30PM"]
+}
+
+test "a gap at the end of the week is closed" {
+  nights = [hours(:permit, mon, sun, 22, 30), half_hours(:free, sun, sun, 47, 49)]
+  [suggestion] = suggestions_for(Sign(week_of(nights))) else panic("expected one")
+  expect suggestion.after.text == "PERMIT ONLY: DAILY, 10PM-6AM NEXT DAY\n"
+  expect suggestion.changes().map(change => (period_text(change.when), change.from, change.to))
+    == [("SUN, 11:30PM-12:30AM NEXT DAY", Rule.free, Rule.permit)]
+}
+
+test "more than an hour of a day isn't small" {
+  expect offers([weekdays, half_hours(paid, sat, sat, 18, 34)]).size == 1
+  expect offers([weekdays, half_hours(paid, sat, sat, 18, 33)]).is_empty()
+}
+
+test "more than three hours of the week isn't small" {
+  expect offers([hours(:no_parking, mon, wed, 8, 9)]) == [""]
+  expect offers([half_hours(:no_parking, mon, sun, 16, 17)]).is_empty()
+}
+
+test "a suggestion alters exactly what it lists" (
+  strokes: List<Stroke>,
+  speck: week.Slot,
+  rule: Rule,
+) {
+  var before = painted_with(strokes.first_items(6))
+  before.rules[speck] = rule
+  for suggestion in suggestions_for(Sign(before)) {
+    var after = copy before
+    for change in suggestion.changes() {
+      for slot in change.when.slots() {
+        expect after.rules[slot] == change.from and change.from != change.to
+        after.rules[slot] = change.to
+      }
+    }
+
+    expect after == suggestion.after.week
+    expect suggestion.after.text.lines().size < Sign(before).text.lines().size
+  }
+}
+
+test "a speck beside one period is always noticed" (period: Period, speck: week.Slot) {
+  var specked = painted_with([Stroke { rule: paid, period }])
+  specked.rules[speck] = :no_parking
+  expect suggestions_for(Sign(specked)).any(suggestion => suggestion.after.line_count() <= 1)
+}

@@ -1,0 +1,69 @@
+// Draws the week, with a row for each day. Each rule has a letter as well as a color, so the grid
+// can be read without color.
+import extra/tui { Frame, Style }
+import ./slot_set { SlotSet }
+import ./week { Day, Rule, Slot, Week, day_of, days_per_week, slots_per_day }
+import ./wording
+
+// The room for a day's name, to the left of its cells.
+const margin = 4
+
+pub const height = 1 + days_per_week
+
+// The columns that it takes, if each half hour is `zoom` columns wide.
+pub fn width(zoom: Size) -> Size { margin + slots_per_day * zoom }
+
+// The letter is also the key that paints the rule.
+pub table look(rule: Rule) -> (Str, Style) {
+  :no_parking => ("N", Style { color: :numbered(231), background: :numbered(160) })
+  :loading(_) => ("L", Style { color: :numbered(16), background: :numbered(220) })
+  :paid(_)    => ("P", Style { color: :numbered(231), background: :numbered(28) })
+  :permit     => ("R", Style { color: :numbered(231), background: :numbered(26) })
+  :free       => ("·", Style { dim: true })
+}
+
+pub fn draw(edit frame: Frame, week: Week, cursor: Slot, marked: SlotSet, zoom: Size) {
+  draw_hours(edit frame, cursor, zoom)
+  for day in 0..days_per_week {
+    is_current = day == day_of(cursor)
+    frame.put(0, 1 + day, wording.day_names[day], Style { bold: is_current, dim: not is_current })
+    for column, letter in day_letters(week, day, zoom).char_list() {
+      slot = day * slots_per_day + column / zoom
+      rule = week.rules[slot]
+      style = if marked.has(slot) { Style { reverse: true } } else { look(rule).1 }
+      underline = rule.limit() != :unlimited
+      frame.put(margin + column, 1 + day, "{letter}", Style { ..style, underline })
+    }
+  }
+
+  frame.cursor = (margin + cursor % slots_per_day * zoom, 1 + day_of(cursor))
+}
+
+fn draw_hours(edit frame: Frame, cursor: Slot, zoom: Size) {
+  step = if zoom == 1 { 6 } else { 4 }
+  for time in 0..slots_per_day by step {
+    frame.put(margin + time * zoom, 0, wording.start_text(time).lower_ascii(), Style { dim: true })
+  }
+
+  frame.put(margin + cursor % slots_per_day * zoom, 0, "▼", Style { bold: true })
+}
+
+// A period's limit is written into it if there's room, as in "P2hPPP".
+fn day_letters(week: Week, day: Day, zoom: Size) -> Text {
+  var letters = ""
+  for run in week.rules[day * slots_per_day..(day + 1) * slots_per_day].chunks_by(rule => rule) {
+    (letter, tag, columns) = (look(run[0]).0, limit_tag(run[0]), run.size * zoom)
+    letters += if tag.size < columns {
+      letter + tag + letter.repeat(columns - 1 - tag.size)
+    } else {
+      letter.repeat(columns)
+    }
+  }
+
+  letters
+}
+
+fn limit_tag(rule: Rule) -> Text {
+  minutes = rule.limit().minutes else return ""
+  if minutes % 60 == 0 { "{minutes / 60}h" } else { "{minutes}m" }
+}

@@ -5,6 +5,7 @@ import ./app { App, Brush, Command }
 import ./grid_view
 import ./sign { Sign }
 import ./slot_set { SlotSet }
+import ./stay_view
 import ./wording
 
 const legend_width = 24
@@ -13,21 +14,23 @@ const bold = Style { bold: true }
 const dim = Style { dim: true }
 
 table command_for(key: Key) -> Command? {
-  :left      => :move(:half_hours(-1))
-  :right     => :move(:half_hours(1))
-  :up        => :move(:days(-1))
-  :down      => :move(:days(1))
-  :home      => :move(:start_of_day)
-  :end       => :move(:end_of_day)
-  :char(' ') => :toggle_block
-  :escape    => :cancel
-  :char('t') => :next_limit
-  :char('n') => :paint(:no_parking)
-  :char('l') => :paint(:loading)
-  :char('p') => :paint(:paid)
-  :char('r') => :paint(:permit)
-  :char('f') => :paint(:free)
-  else       => none
+  :left                    => :move(:half_hours(-1))
+  :right                   => :move(:half_hours(1))
+  :up                      => :move(:days(-1))
+  :down                    => :move(:days(1))
+  :home                    => :move(:start_of_day)
+  :end                     => :move(:end_of_day)
+  :char('+') or :char('=') => :move(:minutes(1))
+  :char('-')               => :move(:minutes(-1))
+  :char(' ')               => :toggle_block
+  :escape                  => :cancel
+  :char('t')               => :next_limit
+  :char('n')               => :paint(:no_parking)
+  :char('l')               => :paint(:loading)
+  :char('p')               => :paint(:paid)
+  :char('r')               => :paint(:permit)
+  :char('f')               => :paint(:free)
+  else                     => none
 }
 
 table brush_help(brush: Brush) -> (Str, Str) {
@@ -52,6 +55,8 @@ pub fn show(edit app: App) {
   if ui.is_pressed(:char('q')) { ui.quit() }
 
   grid_and_legend(app)
+  heading(stay_view.title(app.sign.week, app.cursor.minute))
+  stay_view.show(app.sign.week, app.cursor.minute)
   sign_lines(app.sign)
   help(app)
 }
@@ -107,6 +112,6 @@ fn help(app: App) {
   if app.cursor.is_selecting() {
     ui.label("Selected {wording.period_text(app.cursor.selection())}. Paint it, or Esc to cancel.")
   } else {
-    ui.label("Arrows move  Space select  q quit", style: dim)
+    ui.label("Arrows move  +/- minute  Space select  q quit", style: dim)
   }
 }

@@ -57,3 +57,30 @@ test "a wide window has wider cells, and a tiny one is drawn as far as it goes" 
   expect frame_after("", (130, 30)).text().contains("WED {"·".repeat(96)}")
   expect frame_after("n", (each(1, 5, 40), each(1, 3, 10))).rows > 0
 }
+
+// Returns the row that begins with these words, with single spaces.
+fn row(screen: Str, start: Str) -> Text {
+  line =
+    screen.lines().first_where(line => line.starts_with(start)) else panic("no {start} in {screen}")
+  line.words().list().join(" ")
+}
+
+test "each driver is told when to leave, and why" {
+  screen = screen_after("tttt{working_hours}p{right}n{left.repeat(3)}")
+  expect screen.contains("Arriving FRI 4:30PM: 2 HR PAID PARKING")
+  expect row(screen, "Paying") == "Paying Leave by FRI 6PM 1h 30m NO PARKING begins"
+  expect row(screen, "Not paying") == "Not paying May not park"
+  expect row(screen_after(""), "Delivery") == "Delivery No need to leave"
+}
+
+test "the arrival can be any minute" {
+  screen = screen_after("tttt{working_hours}p{left.repeat(6)}++=+-")
+  expect screen.contains("Arriving FRI 2:33PM")
+  expect row(screen, "Paying") == "Paying Leave by FRI 4:33PM 2h 2 HR limit is up"
+}
+
+test "a stay over the weekend runs into Monday" {
+  screen = screen_after("{working_hours}r{right}")
+  expect row(screen, "Paying") == "Paying Leave by MON 9AM 2d 15h PERMIT ONLY begins"
+  expect row(screen, "Permit holder") == "Permit holder No need to leave"
+}

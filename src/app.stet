@@ -1,7 +1,8 @@
 // The editor's state, and what the officer can do to it. It knows nothing about keys or the screen.
 import ./cursor { Cursor, Move }
 import ./sign { Sign }
-import ./week { Limit, Rule, Week }
+import ./simplify { Suggestion }
+import ./week { Limit, Rule, Slot, Week, slots_per_week }
 
 pub type Brush = no_parking | loading | paid | permit | free
 
@@ -15,20 +16,71 @@ pub fn Brush.rule(self, limit: Limit) -> Rule {
   }
 }
 
-pub type Command = move(Move) | toggle_block | cancel | next_limit | paint(Brush)
+pub type Command =
+  | move(Move)
+  | toggle_block
+  | cancel
+  | next_limit
+  | paint(Brush)
+  | undo
+  | review   // Shows the first suggestion, or the next.
+  | approve  // Makes the change that's being shown.
 
 const monday_morning = 9 * 60
 
 pub type App {
   pub readonly sign: Sign,
+  pub readonly suggestions: List<Suggestion>,
+  // The position of the suggestion that's being shown for approval.
+  pub readonly reviewing: Size? = none,
   pub readonly cursor: Cursor = Cursor(monday_morning),
   // The limit for the next paid or loading period that's painted.
   pub readonly limit: Limit = :unlimited,
+  // Earlier grids, the latest last. The state is copied for each key, so they're shared.
+  history: List<Frozen<Week>> = [],
+}
+  // No suggestion is left over from an earlier grid.
+  claim every suggestion in @suggestions { suggestion.before == @sign }
+  claim if @reviewing is some(index) { index < @suggestions.size }
+
+pub fn App.new(week: Week) -> App {
+  sign = Sign(week)
+  App { sign, suggestions: simplify.suggestions_for(sign) }
 }
 
-pub fn App.new(week: Week) -> App { App { sign: Sign(week) } }
+pub fn App.under_review(self) -> Suggestion? { @reviewing.map(index => @suggestions[index]) }
 
 pub fn App.apply(edit self, command: Command) {
+  // While a suggestion is shown, the grid changes only by approval, and then to just what was
+  // shown.
+  claim if (old self).under_review() is some(shown) {
+    @sign.week == if command == :approve { shown.after.week } else { old @sign.week }
+  }
+
+  // At any other time, it changes only by painting or undoing.
+  claim if old @reviewing is none and command is not (:paint(_) | :undo) { @sign == old @sign }
+
+  // Painting sets the selected half hours, and simplifies nothing else along the way.
+  claim if old @reviewing is none and command is :paint(brush) {
+    is_painted(
+      old @sign.week,
+      (old @cursor).selection().slots(),
+      brush.rule(old @limit),
+      @sign.week,
+    )
+  }
+
+  if @reviewing is some(index) {
+    match command {
+      :approve => @change_to(@suggestions[index].after.week)
+      :review => @reviewing = (index + 1) % @suggestions.size
+      :cancel => @reviewing = none
+      :move(_) | :toggle_block | :next_limit | :paint(_) | :undo => {}
+    }
+
+    return
+  }
+
   match command {
     :move(move) => @cursor.move(move)
     :toggle_block => if @cursor.is_selecting() {
@@ -39,12 +91,44 @@ pub fn App.apply(edit self, command: Command) {
     :cancel => @cursor.drop_block()
     :next_limit => @limit = Limit.all[(Int(@limit) + 1) % Limit.all.size]
     :paint(brush) => @paint(brush.rule(@limit))
+    :undo => @undo()
+    :review => if not @suggestions.is_empty() { @reviewing = 0 }
+    :approve => {}
+  }
+}
+
+spec fn is_painted(before: Week, slots: [Slot], rule: Rule, after: Week) -> Bool {
+  every slot in 0..slots_per_week {
+    after.rules[slot] == if slots.has(slot) { rule } else { before.rules[slot] }
   }
 }
 
 fn App.paint(edit self, rule: Rule) {
+  claim is_painted(old @sign.week, (old @cursor).selection().slots(), rule, @sign.week)
+
   var painted = copy @sign.week
-  for slot in @cursor.selection().slots() { painted.rules[slot] = rule }
-  @sign = Sign(painted)
+  slots = @cursor.selection().slots()
+  for done, slot in slots {
+    invariant is_painted(@sign.week, slots[..done], rule, painted)
+
+    painted.rules[slot] = rule
+  }
+
+  if painted != @sign.week { @change_to(painted) }
   @cursor.drop_block()
+}
+
+fn App.undo(edit self) {
+  if @history.pop() is some(earlier) { @set_week(earlier) }
+}
+
+fn App.change_to(edit self, week: Week) {
+  @history.push(Frozen.of(@sign.week))
+  @set_week(week)
+}
+
+fn App.set_week(edit self, week: Week) {
+  @sign = Sign(week)
+  @suggestions = simplify.suggestions_for(@sign)
+  @reviewing = none
 }

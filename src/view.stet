@@ -3,9 +3,11 @@ import extra/term_ui as ui
 import extra/tui { Key, Run, Style }
 import ./app { App, Brush, Command }
 import ./grid_view
+import ./review_view
 import ./sign { Sign }
 import ./slot_set { SlotSet }
 import ./stay_view
+import ./week { Week }
 import ./wording
 
 const legend_width = 24
@@ -24,6 +26,9 @@ table command_for(key: Key) -> Command? {
   :char('-')               => :move(:minutes(-1))
   :char(' ')               => :toggle_block
   :escape                  => :cancel
+  :char('u')               => :undo
+  :char('v')               => :review
+  :char('y')               => :approve
   :char('t')               => :next_limit
   :char('n')               => :paint(:no_parking)
   :char('l')               => :paint(:loading)
@@ -43,34 +48,59 @@ table brush_help(brush: Brush) -> (Str, Str) {
 
 // This runs several times for each key, so it changes the state only inside a handler.
 pub fn show(edit app: App) {
-  ui.on_event(event => {
-    :key(key, :plain) = event else return false
+  ui.with_size((columns, rows) => {
+    // She can't approve what she can't see.
+    is_hidden = app.reviewing is not none and not review_view.fits(columns, rows)
+    ui.on_event(event => {
+      command = command_in(event) else return false
+      if not (is_hidden and command == :approve) { app.apply(command) }
+      true
+    })
 
-    // The grid shows capitals, so those paint too.
-    command = command_for(if key is :char(typed) { :char(typed.lower_ascii()) } else { key })
-    app.apply(command else return false)
-    true
+    if ui.is_pressed(:char('q')) { ui.quit() }
+
+    match app.reviewing {
+      none => editor(app, columns)
+      some(_) if is_hidden => review_view.too_small()
+      some(index) => review(app, index, columns)
+    }
   })
+}
 
-  if ui.is_pressed(:char('q')) { ui.quit() }
+// The grid shows capitals, so those work too.
+fn command_in(event: tui.Event) -> Command? {
+  :key(key, :plain) = event else return none
+  command_for(if key is :char(typed) { :char(typed.lower_ascii()) } else { key })
+}
 
-  grid_and_legend(app)
+fn editor(app: App, columns: Size) {
+  grid_and_legend(app, app.sign.week, SlotSet.of_period(app.cursor.selection()), columns)
   heading(stay_view.title(app.sign.week, app.cursor.minute))
   stay_view.show(app.sign.week, app.cursor.minute)
-  sign_lines(app.sign)
+  sign_lines("Sign", app.sign)
+  review_view.hint(app.suggestions)
   help(app)
 }
 
-fn grid_and_legend(app: App) {
-  ui.with_size(height: :fixed(grid_view.height), (columns, _) => ui.row(gap: gutter, () => {
-    zoom = if columns >= grid_view.width(2) + gutter + legend_width { 2 } else { 1 }
-    marked = SlotSet.of_period(app.cursor.selection())
+// Shows the grid and the sign as they would be, with the changes marked.
+fn review(app: App, index: Size, columns: Size) {
+  suggestion = app.suggestions[index]
+  grid_and_legend(app, suggestion.after.week, review_view.changed_slots(suggestion), columns)
+  heading(review_view.title(suggestion, index, app.suggestions.size))
+  review_view.changes(suggestion)
+  sign_lines("The sign would be", suggestion.after)
+  ui.label("y approve  v next suggestion  Esc keep the rules as they are", style: bold)
+}
+
+fn grid_and_legend(app: App, week: Week, marked: SlotSet, columns: Size) {
+  zoom = if columns >= grid_view.width(2) + gutter + legend_width { 2 } else { 1 }
+  ui.row(height: :fixed(grid_view.height), gap: gutter, () => {
     ui.canvas(width: :fixed(grid_view.width(zoom)), (edit frame) => {
-      grid_view.draw(edit frame, app.sign.week, app.cursor.slot(), marked, zoom)
+      grid_view.draw(edit frame, week, app.cursor.slot(), marked, zoom)
     })
 
     ui.column(width: :fill, () => legend(app))
-  }))
+  })
 }
 
 fn legend(app: App) {
@@ -85,8 +115,8 @@ fn legend(app: App) {
   ui.label("    {app.limit.label}", style: bold)
 }
 
-fn sign_lines(sign: Sign) {
-  heading("Sign: {sign.line_count().with_noun("line", "lines")}")
+fn sign_lines(title: Str, sign: Sign) {
+  heading("{title}: {sign.line_count().with_noun("line", "lines")}")
   if sign.line_count() == 0 {
     ui.label("The curb is free all week, so it needs no sign.", style: dim)
   }
@@ -112,6 +142,6 @@ fn help(app: App) {
   if app.cursor.is_selecting() {
     ui.label("Selected {wording.period_text(app.cursor.selection())}. Paint it, or Esc to cancel.")
   } else {
-    ui.label("Arrows move  +/- minute  Space select  q quit", style: dim)
+    ui.label("Arrows move  +/- minute  Space select  u undo  q quit", style: dim)
   }
 }

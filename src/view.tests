@@ -1,5 +1,4 @@
 // A Session runs the view with no terminal.
-import ./week { Week }
 
 const left = "\x1b[D"
 const right = "\x1b[C"
@@ -83,4 +82,39 @@ test "a stay over the weekend runs into Monday" {
   screen = screen_after("{working_hours}r{right}")
   expect row(screen, "Paying") == "Paying Leave by MON 9AM 2d 15h PERMIT ONLY begins"
   expect row(screen, "Permit holder") == "Permit holder No need to leave"
+}
+
+// Paid from 9AM on weekdays, but from 8:30AM on Wednesday.
+const early_wednesday = "{working_hours}p{up}{up}{left.repeat(18)}p"
+
+test "a change that would save a line is pointed out" {
+  expect not screen_after("{working_hours}p").contains("Tip")
+  screen = screen_after(early_wednesday)
+  expect screen.contains("Sign: 2 lines")
+  expect row(screen, "Tip") == "Tip: changing WED, 8:30AM-9AM saves 1 line. v to view"
+}
+
+test "a review lists the change, marks it, and shows the sign that would result" {
+  frame = frame_after("{early_wednesday}v")
+  expect frame.text().contains("Suggestion 1 of 2: saves 1 line")
+  expect frame.text().contains("WED, 8:30AM-9AM: PAID PARKING → FREE PARKING")
+  expect frame.text().contains("PAID PARKING: MON-FRI, 9AM-6PM")
+  expect ui.highlighted_text(frame).trim() == "·"
+}
+
+test "only y approves, and u takes it back" {
+  expect screen_after("{early_wednesday}vy").contains("Sign: 1 line")
+  expect screen_after("{early_wednesday}{each("y", "vyu", "v\x1by")}").contains("Sign: 2 lines")
+  expect screen_after("{early_wednesday}v{each("\r", " ", "n", "f", "u")}\x1b")
+    == screen_after(early_wednesday)
+}
+
+test "a change can't be approved in a window that's too small to show it" {
+  size = each((79, 24), (80, 17))
+  expect frame_after("{early_wednesday}vy", size).text().contains("Enlarge the window")
+}
+
+test "the longest list of changes fits in the smallest window" {
+  screen = frame_after("tt {down.repeat(5)}lv", (80, 18)).text()
+  expect screen.count("30 MIN LOADING ONLY → FREE PARKING") == 6 and screen.contains("y approve")
 }

@@ -1,0 +1,51 @@
+// Points out suggestions, and lists what one would change before the officer approves it.
+import extra/term_ui as ui
+import extra/tui { Style }
+import ./simplify { Suggestion }
+import ./slot_set { SlotSet }
+import ./wording { period_text }
+
+// The smallest window that has room for the grid and the longest list of changes.
+const min_columns = 80
+const min_rows = 18
+
+const highlight = Style { color: :yellow, bold: true }
+
+pub fn fits(columns: Size, rows: Size) -> Bool { columns >= min_columns and rows >= min_rows }
+
+pub fn too_small() {
+  ui.text("Enlarge the window to {min_columns} by {min_rows} to see this change, or press Esc.")
+}
+
+pub fn hint(suggestions: [Suggestion]) {
+  best = suggestions.first() else return
+  changes = best.changes()
+  more = if changes.size > 1 { " and {changes.size - 1} more" } else { "" }
+  ui.label(
+    "Tip: changing {period_text(changes[0].when)}{more} saves {lines_saved(best)}. v to view",
+    style: highlight,
+  )
+}
+
+pub fn title(suggestion: Suggestion, index: Size, count: Size) -> Text {
+  "Suggestion {index + 1} of {count}: saves {lines_saved(suggestion)}, but alters these rules"
+}
+
+pub fn changes(suggestion: Suggestion) {
+  for change in suggestion.changes() {
+    ui.label(
+      "{period_text(change.when)}: {change.from.heading()} → {change.to.heading()}",
+      style: highlight,
+    )
+  }
+}
+
+pub fn changed_slots(suggestion: Suggestion) -> SlotSet {
+  var slots = SlotSet()
+  for change in suggestion.changes() { slots = slots.union(SlotSet.of_period(change.when)) }
+  slots
+}
+
+fn lines_saved(suggestion: Suggestion) -> Text {
+  suggestion.lines_saved().with_noun("line", "lines")
+}

@@ -1,4 +1,4 @@
-// curbsign
+// curbsign [FILE]
 //
 // Edits a week of curb rules on the terminal, and writes the matching sign.
 import cli
@@ -6,12 +6,16 @@ import io
 import screen_io { ScreenIo }
 import terminal
 import extra/term_ui as ui
-import ./app { App }
+import ./document { Document }
+import ./reading
 import ./view
-import ./week { Week }
 
 // Turns a week of curb rules into a parking sign.
-data Options is cli.Cli {}
+data Options {
+  file: cli.File?,  // the sign's text, which is opened if it's there (sign.txt by default)
+}
+
+Options is cli.Cli { file as "FILE" }
 
 // How long the program has to finish after a signal such as SIGTERM.
 const time_to_stop = 5s
@@ -21,9 +25,9 @@ const time_to_stop = 5s
 const screen_options = ui.Options { uses_mouse: false, uses_alt: false }
 
 // Takes over the terminal, runs the view until it ends, and then puts the terminal back.
-fn run_on_screen(edit app: App) -> ui.Ending {
+fn run_on_screen(edit state: view.State) -> ui.Ending {
   (ending, received) = terminal.full_screen(time_to_stop, screen => with ScreenIo = screen.io() {
-    ui.run(edit app, screen_options, (edit draft, edit provider) => with ui.View = edit provider {
+    ui.run(edit state, screen_options, (edit draft, edit provider) => with ui.View = edit provider {
       view.show(edit draft)
     })
   })
@@ -34,15 +38,28 @@ fn run_on_screen(edit app: App) -> ui.Ending {
 }
 
 fn main() -> u8 {
-  _ = cli.read<Options>("curbsign") catch e { return cli.report(e) }
-  var app = App(Week {})
-  ending = run_on_screen(edit app) catch e {
+  options = cli.read<Options>("curbsign") catch e { return cli.report(e) }
+  path: Path = if options.file is some(file) { file.path() } else { "sign.txt" }
+  opened = Document.open(path) catch e {
+    return match e {
+      io.Error(reason) => io.report(1, "curbsign: can't read {reason}")
+      reading.Unreadable(at) =>
+        io.report(1, "curbsign: {path} isn't a sign: line {at.line_number}: {at.problem.message}")
+    }
+  }
+
+  var state = view.State { document: opened }
+  ending = run_on_screen(edit state) catch e {
     return io.report(1, "curbsign: can't use the terminal: {e}")
   }
 
-  // Save the user's work however it ended, but act on what they chose only after a quit.
-  match ending {
-    :quit => 0
-    :interrupted => 130  // as a shell reports Ctrl-C
+  if ending is :quit { return 0 }
+
+  // She wasn't asked about saving, so the file is left alone, but her work isn't thrown away.
+  if state.document.has_unsaved_changes() {
+    Log.line("curbsign: interrupted, so this sign wasn't saved:")
+    Console.print(state.document.app.sign.text.trim_end())
   }
+
+  130  // as a shell reports Ctrl-C
 }

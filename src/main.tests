@@ -1,9 +1,10 @@
 // These tests run the real main on a fake terminal. Time is simulated, so waiting takes no time.
 import sockets { FakeSignals }
-import system { FakeEnv, FakeLog, FakeStdin, FakeStdout }
+import system { FakeDisk, FakeEnv, FakeLog, FakeStdin, FakeStdout }
 import unix { FakeTerminal }
 
 with Env = FakeEnv.new(),
+  Fs, Disk = FakeDisk.new(),
   Log = FakeLog.new(),
   Signals = FakeSignals.new(),
   Stdin = FakeStdin { input: [], stays_open: true },
@@ -13,7 +14,7 @@ with Env = FakeEnv.new(),
 test "q quits, and the terminal is put back" {
   // If the q were lost, the program would rightly keep running.
   run_as_written()
-  Stdin.after(1s, "n")
+  Stdin.after(1s, "ns")
   Stdin.after(2s, "q")
   expect main() == 0 and Terminal.mode is :normal
   expect Stdout.out.contains("NO PARKING")
@@ -35,4 +36,47 @@ test "the terminal is put back after SIGTERM" {
 test "it says so if there's no terminal" {
   Terminal.attached = false
   expect main() == 1 and Log.lines.any(line => line.contains("can't use the terminal"))
+}
+
+const nights = "PERMIT ONLY: DAILY, 10PM-6AM NEXT DAY\n"
+
+fn run_with(keys: Str) -> u8 {
+  run_as_written()
+  Stdin.after(1s, keys)
+  main()
+}
+
+test "a saved sign is opened, added to and saved again" {
+  Fs.files["sign.txt"] = copy "\u{feff}{nights}".bytes
+  expect run_with(each("nsq", "nqs")) == 0
+  expect Fs.files["sign.txt"] == "NO PARKING: MON, 9AM-9:30AM\n{nights}"
+}
+
+test "the command line can name the file" {
+  Env.arguments = ["elm.txt"]
+  expect run_with("lsq") == 0
+  expect Fs.files["elm.txt"] == "LOADING ONLY: MON, 9AM-9:30AM\n" and not Fs.files.has("sign.txt")
+}
+
+test "nothing is written unless she saves" {
+  Fs.files["sign.txt"] = copy nights.bytes
+  expect run_with(each("q", "nqd", "nuq")) == 0 and Fs.files["sign.txt"] == nights
+}
+
+test "a file that isn't a sign is left alone" {
+  Fs.files["sign.txt"] = copy "{nights}buy milk".bytes
+  expect run_with("nsq") == 1 and Fs.files["sign.txt"] == "{nights}buy milk"
+  expect Log.lines.any(line => line.contains("isn't a sign: line 2: expected a rule"))
+}
+
+test "a file that isn't text is left alone" {
+  Fs.files["sign.txt"] = [0xff]
+  expect run_with("nsq") == 1 and Fs.files["sign.txt"] == [0xff]
+}
+
+test "a failed save doesn't quit, and Ctrl-C prints the sign that would be lost" {
+  Fs.free_bytes = 0
+  Stdin.after(2s, "\x03")
+  expect run_with("nqs") == 130
+  expect Stdout.out.contains("NOT SAVED") and Stdout.out.ends_with("NO PARKING: MON, 9AM-9:30AM\n")
 }

@@ -2,6 +2,7 @@
 import extra/term_ui as ui
 import extra/tui { Key, Run, Style }
 import ./app { App, Brush, Command }
+import ./document { Document }
 import ./grid_view
 import ./review_view
 import ./sign { Sign }
@@ -12,8 +13,11 @@ import ./wording
 
 const legend_width = 24
 const gutter = 2
+const status_rows = 1
 const bold = Style { bold: true }
 const dim = Style { dim: true }
+
+pub data State { document: Document, is_confirming_quit: Bool = false }
 
 table command_for(key: Key) -> Command? {
   :left                    => :move(:half_hours(-1))
@@ -47,17 +51,63 @@ table brush_help(brush: Brush) -> (Str, Str) {
 }
 
 // This runs several times for each key, so it changes the state only inside a handler.
-pub fn show(edit app: App) {
+pub fn show(edit state: State) {
+  file_status(state.document)
+  body(edit state.document.app)
+
+  // During a review, the sign on the screen isn't the one that would be saved.
+  if state.document.app.reviewing is none {
+    if is_typed('s') { _ = state.document.save() }
+    if is_typed('q') {
+      if state.document.has_unsaved_changes() { state.is_confirming_quit = true } else { ui.quit() }
+    }
+  }
+
+  if state.is_confirming_quit { quit_dialog(edit state) }
+}
+
+fn is_typed(letter: Char) -> Bool {
+  ui.is_pressed(:char(letter)) or ui.is_pressed(:char(letter.upper_ascii()))
+}
+
+fn file_status(document: Document) {
+  if document.save_error is some(reason) {
+    return ui.label("NOT SAVED: {reason}", style: Style { color: :red, bold: true })
+  }
+
+  status = if document.has_unsaved_changes() {
+    "unsaved changes"
+  } else if document.saved is none {
+    "new"
+  } else {
+    "saved"
+  }
+
+  ui.label("Curb sign ({status}): {document.path.display()}", style: bold)
+}
+
+fn quit_dialog(edit state: State) {
+  ui.dialog("quit", "The sign isn't saved", width: :fixed(52), () => {
+    ui.label(" s save and quit   d discard and quit   Esc stay")
+    if is_typed('s') {
+      state.is_confirming_quit = false
+      if state.document.save() { ui.quit() }
+    }
+
+    if is_typed('d') { ui.quit() }
+    if ui.is_pressed(:escape) { state.is_confirming_quit = false }
+  })
+}
+
+fn body(edit app: App) {
   ui.with_size((columns, rows) => {
     // She can't approve what she can't see.
-    is_hidden = app.reviewing is not none and not review_view.fits(columns, rows)
+    is_hidden = app.reviewing is not none and not review_view.fits(columns, status_rows + rows)
     ui.on_event(event => {
       command = command_in(event) else return false
       if not (is_hidden and command == :approve) { app.apply(command) }
       true
     })
-
-    if ui.is_pressed(:char('q')) { ui.quit() }
 
     match app.reviewing {
       none => editor(app, columns)
@@ -118,7 +168,9 @@ fn legend(app: App) {
 fn sign_lines(title: Str, sign: Sign) {
   heading("{title}: {sign.line_count().with_noun("line", "lines")}")
   if sign.line_count() == 0 {
-    ui.label("The curb is free all week, so it needs no sign.", style: dim)
+    return ui.canvas(
+      (edit frame) => frame.put(0, 0, "The curb is free all week, so it needs no sign.", dim)
+    )
   }
 
   ui.scroll_list("sign", sign.line_count(), takes_focus: false, index => {
@@ -142,6 +194,9 @@ fn help(app: App) {
   if app.cursor.is_selecting() {
     ui.label("Selected {wording.period_text(app.cursor.selection())}. Paint it, or Esc to cancel.")
   } else {
-    ui.label("Arrows move  +/- minute  Space select  u undo  q quit", style: dim)
+    ui.label(
+      "Arrows move  +/- minute  Space select  u undo  PgUp/Dn scroll  s save  q quit",
+      style: dim,
+    )
   }
 }

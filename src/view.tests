@@ -1,4 +1,7 @@
 // A Session runs the view with no terminal.
+import system { FakeDisk }
+
+with Fs, Disk = FakeDisk.new()
 
 const left = "\x1b[D"
 const right = "\x1b[C"
@@ -11,9 +14,9 @@ const end = "\x1b[F"
 const working_hours = " " + right.repeat(17) + down.repeat(4)
 
 fn frame_after(keys: Str, size: (Int, Int) = (80, 24)) -> tui.Frame {
-  var app = App(Week {}), session = ui.Session.new(size)
+  var state = State { document: Document("sign.txt", none) }, session = ui.Session.new(size)
   session.send_keys(keys, uses_alt: false)
-  session.render((edit provider) => with ui.View = edit provider { show(edit app) })
+  session.render((edit provider) => with ui.View = edit provider { show(edit state) })
 }
 
 fn screen_after(keys: Str) -> Text { frame_after(keys).text() }
@@ -117,4 +120,21 @@ test "a change can't be approved in a window that's too small to show it" {
 test "the longest list of changes fits in the smallest window" {
   screen = frame_after("tt {down.repeat(5)}lv", (80, 18)).text()
   expect screen.count("30 MIN LOADING ONLY → FREE PARKING") == 6 and screen.contains("y approve")
+}
+
+test "the top row says whether the sign is saved" {
+  expect screen_after("").starts_with("Curb sign (new): sign.txt")
+  expect screen_after("n").starts_with("Curb sign (unsaved changes)")
+  expect screen_after("ns").starts_with("Curb sign (saved)")
+  expect screen_after("nsu").starts_with("Curb sign (unsaved changes)")
+}
+
+test "a sign that hasn't been approved isn't saved" {
+  _ = screen_after("{early_wednesday}vs")
+  expect not Fs.files.has("sign.txt")
+}
+
+test "no key paints while she's asked about quitting" {
+  expect screen_after("nq").contains("The sign isn't saved")
+  expect screen_after("nqfuv\x1b") == screen_after("n")
 }

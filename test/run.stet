@@ -32,6 +32,8 @@ fn main() {
   wait_for(terminal, edit screen, "needs no sign")
   terminal.add("n".bytes)
   wait_for(terminal, edit screen, "NO PARKING: MON, 9AM-9:30AM")
+  terminal.add("s".bytes)
+  wait_for(terminal, edit screen, "(saved)")
   terminal.add("q".bytes)
 
   // Read to the end, since it can't end while the terminal's buffer is full.

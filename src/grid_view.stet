@@ -40,12 +40,15 @@ pub fn draw(edit frame: Frame, week: Week, cursor: Slot, marked: SlotSet, zoom: 
 }
 
 fn draw_hours(edit frame: Frame, cursor: Slot, zoom: Size) {
+  pointer = cursor % slots_per_day * zoom
   step = if zoom == 1 { 6 } else { 4 }
   for time in 0..slots_per_day by step {
-    frame.put(margin + time * zoom, 0, wording.start_text(time).lower_ascii(), Style { dim: true })
+    (column, label) = (time * zoom, wording.start_text(time).lower_ascii())
+    is_under_pointer = column <= pointer < column + label.size
+    if not is_under_pointer { frame.put(margin + column, 0, label, Style { dim: true }) }
   }
 
-  frame.put(margin + cursor % slots_per_day * zoom, 0, "▼", Style { bold: true })
+  frame.put(margin + pointer, 0, "▼", Style { bold: true })
 }
 
 // A period's limit is written into it if there's room, as in "P2hPPP".

@@ -138,3 +138,8 @@ test "no key paints while she's asked about quitting" {
   expect screen_after("nq").contains("The sign isn't saved")
   expect screen_after("nqfuv\x1b") == screen_after("n")
 }
+
+test "the pointer on the hours never leaves half of a label" {
+  expect screen_after("").contains("12am  3am   6am   ▼     noon")
+  expect screen_after(left).contains("12am  3am   6am  ▼9am   noon")
+}

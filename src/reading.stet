@@ -45,9 +45,13 @@ fn read_period(text: Str) -> List<Slot> {
   if text is "AT ALL TIMES" | "ALL OTHER TIMES" { return slots_between(0, slots_per_week) }
 
   if text.cut_text(" TO ") is (from, some(to)) {
-    (start, end) = (read_day_and_time(from), read_day_and_time(to))
+    (start, end) = (read_day_and_time(from), read_day_and_time(to.trim_prefix("NEXT ")))
     length = wrap_slot(end - start)
     if length == 0 { fail Problem.bad_times }  // It could mean no time, or the whole week.
+    if to.starts_with("NEXT ") and length <= slots_per_week - slots_per_day {
+      fail Problem.bad_times
+    }
+
     return slots_between(start, start + length)
   }
 

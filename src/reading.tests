@@ -88,3 +88,8 @@ test "any words are read or refused" (choices: List<u8>) {
 test "MIDNIGHT on Sunday to 12AM on Monday is refused, since those are the same moment" {
   expect problem_in("NO PARKING: SUN MIDNIGHT TO MON 12AM") == :bad_times
 }
+
+test "NEXT is only for a period that comes round to its own day, and lasts under a week" {
+  expect problem_in("NO PARKING: MON 6PM TO NEXT MON 3PM") is none
+  expect problem_in("NO PARKING: MON 6PM TO NEXT {each("MON 7PM", "TUE 3PM")}") == :bad_times
+}

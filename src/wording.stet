@@ -29,7 +29,8 @@ pub fn period_text(period: Period) -> Text {
 
   first_day = days.find(true) else panic("a period has at least one day")
   last_day = day_of(wrap_slot(first_day * slots_per_day + end - 1))
-  "{day_names[first_day]} {start_text(start)} TO {day_names[last_day]} {end_text(end)}"
+  next = if last_day == first_day { "NEXT " } else { "" }
+  "{day_names[first_day]} {start_text(start)} TO {next}{day_names[last_day]} {end_text(end)}"
 }
 
 // A time of day, such as "9AM", "NOON" or "4:05PM".

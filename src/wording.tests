@@ -45,6 +45,7 @@ test "a period of more than a day names both of its ends" {
   expect period_text(stretch(4 * 48 + 36, 120)) == "FRI 6PM TO MON 6AM"
   expect period_text(stretch(4 * 48 + 36, 108)) == "FRI 6PM TO SUN MIDNIGHT"
   expect period_text(stretch(5 * 48, 108)) == "SAT 12AM TO MON 6AM"
+  expect period_text(stretch(6 * 48 + 36, 330)) == "SUN 6PM TO NEXT SUN 3PM"
 }
 
 test "a line says so if those above it win" {

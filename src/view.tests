@@ -1,4 +1,5 @@
 // A Session runs the view with no terminal.
+import io
 import system { FakeDisk }
 
 with Fs, Disk = FakeDisk.new()
@@ -142,4 +143,48 @@ test "no key paints while she's asked about quitting" {
 test "the pointer on the hours never leaves half of a label" {
   expect screen_after("").contains("12am  3am   6am   ▼     noon")
   expect screen_after(left).contains("12am  3am   6am  ▼9am   noon")
+}
+
+test "a long sign scrolls" {
+  ragged = "n{right}l{right}p{right}r{right}t".repeat(4)
+  expect not screen_after(ragged).contains("1 HR PAID PARKING")
+  expect screen_after("{ragged}\x1b[6~").contains("1 HR PAID PARKING")
+}
+
+test "no keys crash it, and a save holds the sign that's shown" (choices: List<u8>) {
+  keys = [
+    left,
+    right,
+    up,
+    down,
+    home,
+    end,
+    "+",
+    "-",
+    " ",
+    "t",
+    "n",
+    "l",
+    "p",
+    "r",
+    "f",
+    "u",
+    "v",
+    "y",
+    "\x1b",
+  ]
+  typed = choices.first_items(20).map(choice => copy keys[choice % keys.size]).join("")
+  screen = frame_after("{typed}\x1bs", (120, 60)).text()
+  expect io.read_text("sign.txt") == sign_on(screen)
+}
+
+fn sign_on(screen: Str) -> Text {
+  var sign = ""
+  for line in screen.lines() {
+    for letter in "NLPR·".chars {
+      if line.strip_prefix(" {letter}  ") is some(words) { sign.add("{words.trim()}\n") }
+    }
+  }
+
+  sign
 }

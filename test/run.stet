@@ -1,8 +1,8 @@
 // Types into the built program, PROGRAM, on a terminal of its own, and checks what it draws.
-//
-// Keep this to starting, a key or two and quitting. Test whole screens with a ui.Session.
 import exec
+import io
 import net
+import random
 import settings
 import tasks
 import extra/tui
@@ -15,7 +15,37 @@ fn wait_for(terminal: net.Conn, edit screen: tui.Pane, text: Str) {
   }
 }
 
+// The longest sign there is: a line for each half hour, with no two neighbors alike.
+fn ragged_sign() -> Text {
+  rules = ["NO PARKING", "PERMIT ONLY", "PAID PARKING", "1 HR PAID PARKING", "LOADING ONLY"]
+  var sign = "", generator = random.new(1), rule = 0
+  for day in ["MON", "TUE", "WED", "THU", "FRI", "SAT", "SUN"] {
+    for time in 0..48 {
+      rule = (rule + 1 + generator.below(rules.size - 1)) % rules.size
+      sign.add("{rules[rule]}: {day}, {clock(time)}-{clock(time + 1)}\n")
+    }
+  }
+
+  sign
+}
+
+fn clock(half_hours: Int) -> Text {
+  if half_hours == 48 { return "MIDNIGHT" }
+  minutes = if half_hours % 2 == 0 { "00" } else { "30" }
+  "{(half_hours / 2 + 11) % 12 + 1}:{minutes}{if half_hours < 24 { "AM" } else { "PM" }}"
+}
+
 fn main() {
+  run([("", "needs no sign"), ("n", "NO PARKING: MON, 9AM-9:30AM"), ("s", "(saved)")])
+  if io.read_text("sign.txt") != "NO PARKING: MON, 9AM-9:30AM\n" { panic("it saved another sign") }
+
+  io.save("sign.txt", ragged_sign())
+  run([("", "Tip:"), ("v", "Suggestion 1 of"), ("y", "(unsaved changes)"), ("s", "(saved)")])
+  run([("", "(saved)")])
+}
+
+// Starts the program, types each step's keys and waits for its text, and then quits.
+fn run(steps: [(Str, Str)]) {
   program = settings.program("PROGRAM") else panic("PROGRAM isn't set")
   options = exec.Start {
     input: :terminal,
@@ -25,15 +55,14 @@ fn main() {
     input_permit: exec.any_input(),
   }
 
-  // To pass arguments, write "{program} ARG" in place of `program`.
   :started(child) = exec.start(program, options) else panic("it didn't start")
   terminal = Exec.stream(child, :input) else panic("it has no terminal")
   var screen = tui.Pane.new(80, 24, 0)
-  wait_for(terminal, edit screen, "needs no sign")
-  terminal.add("n".bytes)
-  wait_for(terminal, edit screen, "NO PARKING: MON, 9AM-9:30AM")
-  terminal.add("s".bytes)
-  wait_for(terminal, edit screen, "(saved)")
+  for (keys, expected) in steps {
+    terminal.add(keys.bytes)
+    wait_for(terminal, edit screen, expected)
+  }
+
   terminal.add("q".bytes)
 
   // Read to the end, since it can't end while the terminal's buffer is full.

@@ -1,0 +1,21 @@
+import sim
+import system { FakeDisk }
+
+const before = "PERMIT ONLY: DAILY, 10PM-6AM NEXT DAY\n"
+const after = "NO PARKING: AT ALL TIMES\n"
+
+// This is worked out once, so that the simulation's steps are spent on faults.
+const edited = App(reading.read_sign(after))
+
+with Fs, Disk, FileInfo, FileControl = FakeDisk.new()
+
+test "whatever fails, the file has the old sign or the new one, and the new one if it says saved" {
+  io.save("sign.txt", before)
+  var document = Document { app: edited, path: "sign.txt", saved: none }, is_saved = false
+  simulate(() => { is_saved = document.save() })
+  Disk.restart(Sim.below(9))
+
+  text = io.read_text("sign.txt")
+  expect text == after or (text == before and not is_saved)
+  expect document.has_unsaved_changes() == not is_saved
+}

@@ -16,3 +16,11 @@
 
 ## Other rules
 - The week repeats, from Monday to Sunday. There are no dates, holidays or clock changes.
+- Lines go strictest first, unless another order is shorter. Free time gets a line only where that makes the sign shorter.
+- A curb that's always free has a sign of no lines, which is saved as an empty file.
+- A suggestion may loosen a rule or tighten it. On a sign of more than about ten lines, only the smallest ideas are tried.
+- While a suggestion is shown, only `y`, `v`, Esc, scrolling and Ctrl-C work. It can't be approved in a window smaller than 80 by 18, which might hide its changes.
+- A file that was edited by hand may use lower case and blank lines. It's refused, with the line's number, if a line can't be read or contradicts one above it.
+- Saving replaces the whole file with the program's own wording, even if something else has changed the file since it was opened.
+- `q` asks first if there are unsaved changes. Ctrl-C or a signal saves nothing, and prints an unsaved sign to standard output.
+- The exit code is 0 after `q`, 1 if the file or the terminal can't be used, 2 for a wrong command line, and 130 after Ctrl-C.

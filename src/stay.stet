@@ -44,6 +44,8 @@ pub fn leave_by(week: Week, driver: Driver, arrival: Minute) -> Deadline? {
     invariant arrival <= since <= minute
     invariant every past in since..minute { rule_at(week, past) == rule }
     invariant since == arrival or rule_at(week, since - 1) != rule
+
+    // The stay has been lawful so far, so the first offense that the loop finds is the earliest.
     invariant every past in arrival..minute { is_lawful(week, driver, arrival, past) }
 
     current = week.rules[minute / minutes_per_slot % slots_per_week]

@@ -1,9 +1,8 @@
 // Finds a few periods that take in every slot of one rule. That's a set cover problem, so the
 // search is exact for the grids that people draw, and settles for the best so far on a very ragged
 // one.
-import arrays
 import ./slot_set { SlotSet }
-import ./statement { Days, Period, all_times, day_count, no_days, stretch }
+import ./statement { Period, all_times, day_count, days_where }
 import ./week { Slot, days_per_week, slots_per_day, slots_per_week, wrap_slot }
 
 // How many choices the search tries, once it has an answer, in the hope of a shorter one.
@@ -29,12 +28,12 @@ fn largest_periods(allowed: SlotSet) -> List<Period> {
   var periods = allowed.stretches().filter(period => period.length > slots_per_day)
   room = allowed.run_lengths()
   for start in 0..slots_per_day {
-    lengths: [Int; days_per_week] =
-      arrays.filled_by(day => min(room[day * slots_per_day + start], slots_per_day))
+    lengths =
+      List.filled_by(days_per_week, day => min(room[day * slots_per_day + start], slots_per_day))
     for index, length in lengths {
       if length == 0 or lengths[..index].has(length) { continue }
 
-      days: Days = arrays.map(lengths, day_length => day_length >= length)
+      days = days_where(day => lengths[day] >= length)
       has_earlier_start = every day in 0..days_per_week {
         not days[day] or allowed.has(wrap_slot(day * slots_per_day + start - 1))
       }
@@ -143,7 +142,7 @@ fn trim_each(edit periods: List<Period>, needed: SlotSet, trim: fn(Period, SlotS
 }
 
 fn without_idle_days(period: Period, own: SlotSet) -> Period {
-  days: Days = arrays.filled_by(day => {
+  days = days_where(day => {
     period.days[day] and any offset in 0..period.length {
       own.has(wrap_slot(day * slots_per_day + period.start + offset))
     }

@@ -1,6 +1,5 @@
 // Reads a sign's text back into a grid, as a driver would. It checks the code that writes signs, so
 // it works out days and times from the words alone, and shares none of that arithmetic.
-import arrays
 import ./week {
   Day, Rule, Slot, Week, all_rules, days_per_week, slots_per_day, slots_per_week, wrap_slot,
 }
@@ -25,7 +24,9 @@ pub fn read_sign(text: Str) -> Week {
     }
   }
 
-  Week { rules: arrays.map(posted, rule => rule else :free) }
+  var grid = Week {}
+  for slot, rule in posted { grid.rules[slot] = rule else :free }
+  grid
 }
 
 fn post_line(edit posted: [Rule?; slots_per_week], line: Str) {

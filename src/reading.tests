@@ -1,6 +1,5 @@
-import arrays
 import ./samples { fri, half_hours, hours, mon, sat, sun, thu, tue, wed, week_of }
-import ./statement { Days, Period, Statement, no_days, stretch }
+import ./statement { Period, days_where, stretch }
 import ./wording
 
 expect read_sign("") == Week {}
@@ -64,7 +63,7 @@ fn reads_back(period: Period) -> Bool {
 
 test "every set of days reads back" {
   for bits in 1..128 {
-    days: Days = arrays.map([0, 1, 2, 3, 4, 5, 6], day => ((bits >> day) & 1) == 1)
+    days = days_where(day => ((bits >> day) & 1) == 1)
     for (start, length) in [(0, 48), (18, 18), (44, 16), (12, 48)] {
       expect reads_back(Period { days, start, length })
     }

@@ -1,8 +1,7 @@
 // Finds small changes to the grid that would save a line. It only proposes them.
-import arrays
 import ./sign { Sign }
 import ./slot_set { SlotSet }
-import ./statement { Days, Period, Statement }
+import ./statement { Period, Statement, days_where }
 import ./week { Rule, Week, slots_per_day, slots_per_week, wrap_slot }
 
 // A small change alters at most an hour of any day, and three hours of the week.
@@ -135,7 +134,7 @@ fn merged_lines(current: Sign) -> List<Week> {
 
 // Returns periods on the days of both, which start when either does and end when either does.
 fn shared_hours(a: Period, b: Period) -> List<Period> {
-  days: Days = arrays.filled_by(day => a.days[day] or b.days[day])
+  days = days_where(day => a.days[day] or b.days[day])
   var periods = List<Period>()
   for start in [a.start, b.start] {
     for end in [a.start + a.length, b.start + b.length] {

@@ -10,11 +10,13 @@ pub type Days = [Bool; days_per_week]
 pub const every_day: Days = [true; days_per_week]
 pub const no_days: Days = [false; days_per_week]
 
-pub fn only(day: Day) -> Days {
+pub fn days_where(is_included: fn(Day) -> Bool) -> Days {
   var days = no_days
-  days[day] = true
+  for day in 0..days_per_week { days[day] = is_included(day) }
   days
 }
+
+pub fn only(day: Day) -> Days { days_where(other => other == day) }
 
 pub fn day_count(days: Days) -> Size { days.count(is_included => is_included) }
 

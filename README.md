@@ -53,5 +53,6 @@ Time that no line mentions is free. Hours belong to the day that they start on. 
 
 **Only tested**
 - That the words mean to a person what the reading code takes them to mean.
+- That each kind of driver may use their own kind of period, and that each limit is as long as its name says.
 - That signs are short and that suggestions are found. Both are searches, which can miss the best answer.
 - The keys, which half hours a block selects, undo, opening a file, and all that's drawn, including the leave-by wording and a suggestion's list of changes.

@@ -1,11 +1,5 @@
 # Notes
 
-## Open questions
-- **Are there time limits?** The spec names none, but it asks how long a driver may stay. So a paid or a loading period may have one, from 15 minutes to 4 hours. It has none unless the officer picks one.
-- **When does a limit start?** When the car arrives or the period begins, whichever is later. It runs on through midnight while the rule stays the same, and starts again when the rule changes, even from 2 hr paid to 1 hr paid.
-- **Who is the driver?** There's an answer for each of four: one who doesn't pay, one who pays, a permit holder and a delivery. Each may use free time and their own kind of period, and no other. So a permit doesn't excuse paying, which errs toward leaving early.
-- **What's a small change?** One that alters at most an hour of any day, and three hours of the week.
-
 ## Rules that must always hold
 1. Reading my sign back gives exactly my grid, even where a period crosses midnight or the end of the week.
 2. A driver who leaves by the time shown never breaks a rule, including one that starts after they arrive.
@@ -16,6 +10,10 @@
 
 ## Other rules
 - The week repeats, from Monday to Sunday. There are no dates, holidays or clock changes.
+- Time limits are optional. A paid or a loading period may have one, from 15 minutes to 4 hours, and has none unless the officer picks one.
+- A limit starts when the car arrives or the period begins, whichever is later. It runs on through midnight while the rule stays the same, and starts again when the rule changes, even from 2 hr paid to 1 hr paid.
+- There are four drivers: one who doesn't pay, one who pays, a permit holder and a delivery. Each may use only free time and their own kind of period, so a permit doesn't excuse paying.
+- A small change alters at most an hour of any day, and three hours of the week.
 - Lines go strictest first, unless another order is shorter. Free time gets a line only where that makes the sign shorter.
 - A curb that's always free has a sign of no lines, which is saved as an empty file.
 - A suggestion may loosen a rule or tighten it. On a sign of more than about ten lines, only the smallest ideas are tried.

@@ -52,6 +52,16 @@ test "a saved sign is opened, added to and saved again" {
   expect Fs.files["sign.txt"] == "NO PARKING: MON, 9AM-9:30AM\n{nights}"
 }
 
+test "a file in another order opens as the same grid, and is shown and saved in order" {
+  permit = "PERMIT ONLY: MON-FRI, 8PM-6AM NEXT DAY\n"
+  no_parking = "NO PARKING: MON-FRI, 7AM-9AM\nNO PARKING: MON-FRI, 4PM-6PM\n"
+  paid = "2 HR PAID PARKING: MON-SAT, 8AM-8PM (EXCEPT AS ABOVE)\n"
+  Fs.files["sign.txt"] = copy "{permit}{no_parking}{paid}".bytes
+  expect run_with("sq") == 0
+  expect Fs.files["sign.txt"] == "{no_parking}{permit}{paid}"
+  expect Stdout.out.cut_bytes("PERMIT ONLY: MON-FRI").0.contains("NO PARKING: MON-FRI, 4PM-6PM")
+}
+
 test "the command line can name the file" {
   Env.arguments = ["elm.txt"]
   expect run_with("lsq") == 0

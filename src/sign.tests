@@ -1,5 +1,5 @@
 import ./samples {
-  Block, Stroke, fri, hours, mon, noise, painted_with, sat, sun, thu, tue, wed, week_of,
+  Block, Stroke, fri, half_hours, hours, mon, noise, painted_with, sat, sun, thu, tue, wed, week_of,
 }
 import ./slot_set { SlotSet }
 import ./week { Rule, all_rules }
@@ -27,6 +27,72 @@ test "a high street, with the strictest rules first" {
       "30 MIN LOADING ONLY: MON-FRI, 7AM-9AM",
       "PERMIT ONLY: DAILY, 10PM-6AM NEXT DAY",
       "2 HR PAID PARKING: MON-SAT, 9AM-8PM (EXCEPT AS ABOVE)",
+    ]
+}
+
+const morning_rush = hours(:no_parking, mon, fri, 7, 9)
+const evening_rush = hours(:no_parking, mon, fri, 16, 18)
+
+test "no parking stays on top, though it would take one line at the bottom" {
+  expect lines_for([
+    hours(:paid(:two_hours), mon, sat, 8, 20),
+    hours(:permit, mon, fri, 20, 30),
+    morning_rush,
+    evening_rush,
+  ])
+    == [
+      "NO PARKING: MON-FRI, 7AM-9AM",
+      "NO PARKING: MON-FRI, 4PM-6PM",
+      "PERMIT ONLY: MON-FRI, 8PM-6AM NEXT DAY",
+      "2 HR PAID PARKING: MON-SAT, 8AM-8PM (EXCEPT AS ABOVE)",
+    ]
+
+  expect lines_for([
+    half_hours(:paid(:four_hours), mon, sat, 17, 38),
+    hours(:loading(:quarter_hour), mon, fri, 9, 11),
+    morning_rush,
+    evening_rush,
+  ])
+    == [
+      "NO PARKING: MON-FRI, 7AM-9AM",
+      "NO PARKING: MON-FRI, 4PM-6PM",
+      "15 MIN LOADING ONLY: MON-FRI, 9AM-11AM",
+      "4 HR PAID PARKING: MON-SAT, 8:30AM-7PM (EXCEPT AS ABOVE)",
+    ]
+}
+
+test "a limit comes before no limit" {
+  expect lines_for([hours(:paid(:two_hours), mon, sat, 8, 18), hours(paid, sun, sun, 10, 18)])
+    == ["2 HR PAID PARKING: MON-SAT, 8AM-6PM", "PAID PARKING: SUN, 10AM-6PM"]
+}
+
+test "when one rule goes last to save lines, the rest keep their order" {
+  expect lines_for([
+    hours(:permit, mon, sun, 0, 24),
+    hours(:paid(:two_hours), mon, sat, 8, 20),
+    hours(:loading(:half_hour), mon, fri, 9, 11),
+    morning_rush,
+    evening_rush,
+  ])
+    == [
+      "NO PARKING: MON-FRI, 7AM-9AM",
+      "NO PARKING: MON-FRI, 4PM-6PM",
+      "30 MIN LOADING ONLY: MON-FRI, 9AM-11AM",
+      "2 HR PAID PARKING: MON-SAT, 8AM-8PM (EXCEPT AS ABOVE)",
+      "PERMIT ONLY: ALL OTHER TIMES",
+    ]
+}
+
+test "free time doesn't go above a rule just to save letters" {
+  expect lines_for([
+    hours(:paid(:two_hours), mon, sun, 0, 24),
+    hours(:loading(:unlimited), mon, fri, 8, 19),
+    hours(:free, mon, fri, 19, 24),
+  ])
+    == [
+      "LOADING ONLY: MON-FRI, 8AM-7PM",
+      "2 HR PAID PARKING: MON-FRI, 12AM-8AM",
+      "2 HR PAID PARKING: SAT & SUN, ALL DAY",
     ]
 }
 

@@ -38,6 +38,12 @@ test "a gap at the end of the week is closed" {
     == [("SUN, 11:30PM-12:30AM NEXT DAY", Rule.free, Rule.permit)]
 }
 
+test "a suggestion's sign has the strictest rule first" {
+  limited = hours(:paid(:two_hours), mon, sat, 8, 18)
+  expect offers([limited, hours(paid, sun, sun, 10, 18), hours(:permit, wed, wed, 2, 3)])
+    == ["2 HR PAID PARKING: MON-SAT, 8AM-6PM\nPAID PARKING: SUN, 10AM-6PM"]
+}
+
 test "more than an hour of a day isn't small" {
   expect offers([weekdays, half_hours(paid, sat, sat, 18, 34)]).size == 1
   expect offers([weekdays, half_hours(paid, sat, sat, 18, 33)]).is_empty()

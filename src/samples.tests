@@ -1,7 +1,7 @@
 // Weeks for the tests of every module.
 import random
 import ./statement { Period }
-import ./week { Day, Rule, Week, wrap_slot }
+import ./week { Day, Rule, Week, all_rules, wrap_slot }
 
 pub const mon = 0
 pub const tue = 1
@@ -44,6 +44,26 @@ pub fn painted_with(strokes: [Stroke]) -> Week {
   }
 
   painted
+}
+
+// A curb such as an officer might paint: a few blocks on the usual days, which often overlap, and
+// sometimes one rule underneath them all.
+pub fn ordinary_curb(seed: u64) -> Week {
+  rules = all_rules + List.filled(4, Rule.no_parking) + List.filled(2, Rule.permit)
+  spans = [(mon, fri), (mon, fri), (mon, sat), (mon, sun), (sat, sun), (wed, wed)]
+  var generator = random.new(seed), blocks = List<Block>()
+  if generator.below(3) == 0 {
+    blocks.push(hours(rules[generator.below(rules.size)], mon, sun, 0, 24))
+  }
+
+  for _ in 0..2 + generator.below(3) {
+    rule = rules[generator.below(rules.size)]
+    (first, last) = spans[generator.below(spans.size)]
+    from = 10 + generator.below(32)
+    blocks.push(half_hours(rule, first, last, from, from + 2 + generator.below(22)))
+  }
+
+  week_of(blocks)
 }
 
 // Each half hour gets one of these rules at random, which is as ragged as a grid can be.

@@ -1,5 +1,6 @@
 // A grid together with its sign. Only this module can make one, so the two always agree.
 import ./layers
+import ./order
 import ./reading
 import ./statement { Statement }
 import ./week { Week }
@@ -12,6 +13,7 @@ pub type Sign {
   pub readonly text: Text,
 }
   claim reads_as(@text, @week)
+  claim order.has_no_misplaced_rule(@statements, @week)
 
 // The search for few lines isn't proved, so its answer is read back on every call.
 pub fn Sign.new(week: Week) -> Sign {

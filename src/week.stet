@@ -43,6 +43,19 @@ pub fn Rule.limit(self) -> Limit {
   }
 }
 
+// A stricter rule has a lower rank. Within a kind, the shortest limit is the strictest.
+pub fn Rule.rank(self) -> (Int, Int) {
+  kind = match self {
+    :no_parking => 0
+    :loading(_) => 1
+    :permit => 2
+    :paid(_) => 3
+    :free => 4
+  }
+
+  (kind, if @limit().minutes is some(minutes) { minutes } else { Int.max_value() })
+}
+
 // The rule's name on a sign, such as "2 HR PAID PARKING".
 pub fn Rule.heading(self) -> Text {
   kind = match self {

@@ -1,0 +1,126 @@
+// These judge a sign by its text, and by trying other orders one by one.
+import ./cover { cover }
+import ./reading
+import ./samples { Stroke, noise, ordinary_curb, painted_with }
+import ./sign { Sign }
+import ./slot_set { SlotSet }
+import ./week { all_rules }
+
+const strictest_first: List<Text> = [
+  "NO PARKING",
+  "15 MIN LOADING ONLY",
+  "30 MIN LOADING ONLY",
+  "1 HR LOADING ONLY",
+  "2 HR LOADING ONLY",
+  "3 HR LOADING ONLY",
+  "4 HR LOADING ONLY",
+  "LOADING ONLY",
+  "PERMIT ONLY",
+  "15 MIN PAID PARKING",
+  "30 MIN PAID PARKING",
+  "1 HR PAID PARKING",
+  "2 HR PAID PARKING",
+  "3 HR PAID PARKING",
+  "4 HR PAID PARKING",
+  "PAID PARKING",
+  "FREE PARKING",
+]
+
+test "the ranks follow that list" {
+  expect all_rules.sorted_by(rule => rule.rank()).map(rule => rule.heading()) == strictest_first
+}
+
+fn position(rule: Rule) -> Size {
+  strictest_first.find(rule.heading()) else panic("it's listed")
+}
+
+fn positions(rules: [Rule]) -> List<Size> { rules.map(rule => position(rule)) }
+
+fn rule_of(line: Str) -> Rule {
+  all_rules.first_where(rule => rule.heading() == line.cut(':').0) else panic("no rule in {line}")
+}
+
+// From the top, once for each run of lines.
+fn rules_on(sign: Sign) -> List<Rule> {
+  var rules = sign.text.lines().map(line => rule_of(line))
+  rules.dedup()
+  rules
+}
+
+// The time that a rule's lines name, before they give way to anything.
+fn time_named(sign: Sign, rule: Rule) -> SlotSet {
+  lines = sign.text.lines().filter(line => rule_of(line) == rule)
+  named = reading.read_sign(lines.map(line => "NO PARKING:{line.cut(':').1 else ""}\n").join(""))
+  SlotSet.of_rule(named, :no_parking)
+}
+
+// How many lines it takes to state the sign's time for these rules, in this order.
+fn lines_in(order: [Rule], sign: Sign) -> Int {
+  var count = 0, above = SlotSet()
+  for rule in order {
+    own = SlotSet.of_rule(sign.week, rule)
+    needed = if rule == :free { own.intersection(time_named(sign, rule)) } else { own }
+    count += cover(needed, above.union(own)).size
+    above = above.union(needed)
+  }
+
+  count
+}
+
+fn orders_of(rules: [Rule]) -> List<List<Rule>> {
+  if rules.is_empty() { return [[]] }
+  rules.flat_map(first => {
+    orders_of(rules.filter(rule => rule != first)).map(rest => [first] + rest)
+  })
+}
+
+// This holds of every sign, however ragged.
+fn expect_in_order(sign: Sign) {
+  rules = rules_on(sign)
+  expect Set.of(rules).size == rules.size  // A rule's lines stay together.
+
+  for at in 1..rules.size {
+    (upper, lower) = (rules[at - 1], rules[at])
+    if position(lower) < position(upper) {
+      expect not time_named(sign, lower).intersection(SlotSet.of_rule(sign.week, upper)).is_empty()
+    }
+  }
+
+  strict = rules.filter(rule => rule != :free).sorted_by(rule => position(rule))
+  expect rules == strict or sign.line_count() < lines_in(strict, sign)
+}
+
+// Any order that has a stricter rule higher up takes more lines, and so does dropping free time.
+fn expect_best_order(sign: Sign) {
+  expect_in_order(sign)
+
+  rules = rules_on(sign)
+  var rivals = orders_of(rules).filter(order => positions(order) < positions(rules))
+  if rules.has(:free) {
+    rivals.append(orders_of(rules.filter(rule => rule != :free)))
+  }
+
+  for order in rivals { expect lines_in(order, sign) > sign.line_count() }
+}
+
+test "on an ordinary curb, no rule stands below a milder one without need" {
+  for seed in 0..u64(300) { expect_best_order(Sign(ordinary_curb(seed))) }
+}
+
+test "on any grid of a few periods, no rule stands below a milder one without need" (
+  strokes: List<Stroke>,
+) {
+  expect_best_order(Sign(painted_with(strokes.first_items(5))))
+}
+
+test "any painted grid leaves the order only to save a line" (strokes: List<Stroke>) {
+  expect_in_order(Sign(painted_with(strokes)))
+}
+
+test "a grid of noise leaves the order only to save a line" {
+  for seed in 0..u64(5) {
+    for rules in [all_rules[..3], all_rules[12..], all_rules[..]] {
+      expect_in_order(Sign(noise(seed, rules)))
+    }
+  }
+}

@@ -8,6 +8,30 @@ pub spec fn has_no_misplaced_rule(lines: [Statement], week: Week) -> Bool {
   }
 }
 
+// Swaps each misplaced rule with the one above it. Neither gives way to the other, so every line
+// still means what it did, provided that each rule's lines are together.
+pub fn lift_misplaced(take lines: List<Statement>, week: Week) -> List<Statement> {
+  claim has_no_misplaced_rule(result, week)
+  claim result.size == (old lines).size
+
+  while first_misplaced(lines, week) is some(at) {
+    (upper, lower) = (lines[at - 1].rule, lines[at].rule)
+    first = lines.find_where(line => line.rule == upper) else panic("it has a line")
+    last = lines.find_last_where(line => line.rule == lower) else panic("it has a line")
+    lines[first..last + 1].sort_by(line => line.rule.rank())
+  }
+
+  lines
+}
+
+fn first_misplaced(lines: [Statement], week: Week) -> Size? {
+  for at in 1..lines.size {
+    if is_misplaced(lines, lines[at].rule, lines[at - 1].rule, week) { return at }
+  }
+
+  none
+}
+
 // A rule may come straight after a milder one only if one of its lines gives way to that rule.
 fn is_misplaced(lines: [Statement], rule: Rule, after: Rule, week: Week) -> Bool {
   rule.rank() < after.rank()

@@ -5,6 +5,7 @@ import ./samples { Stroke, noise, ordinary_curb, painted_with }
 import ./sign { Sign }
 import ./slot_set { SlotSet }
 import ./week { all_rules }
+import ./wording
 
 const strictest_first: List<Text> = [
   "NO PARKING",
@@ -123,4 +124,50 @@ test "a grid of noise leaves the order only to save a line" {
       expect_in_order(Sign(noise(seed, rules)))
     }
   }
+}
+
+// The search seldom leaves anything to lift, so this begins with lines in any order.
+test "lifting misplaced rules changes no rule, and keeps each one's lines together" (
+  strokes: List<Stroke>,
+) {
+  var lines = List<Statement>()
+  for rule, own in strokes.group_by(stroke => stroke.rule) {
+    for stroke in own {
+      lines.push(Statement { rule, period: stroke.period, has_exceptions: true })
+    }
+  }
+
+  week = read_back(lines)
+  var lifted = lift_misplaced(lines, week)
+  expect read_back(lifted) == week
+
+  lifted.dedup_by(line => line.rule)
+  expect Set.of(lifted.map(line => line.rule)).size == lifted.size
+}
+
+fn read_back(lines: [Statement]) -> Week {
+  reading.read_sign(lines.map(line => wording.statement_text(line)).join("\n"))
+}
+
+// Each of these takes a line more if the search for few lines breaks its ties by rank.
+test "putting a sign in order doesn't cost it a line" {
+  text = each(
+    """
+      LOADING ONLY: MON & FRI, 11AM-9:30PM
+      LOADING ONLY: TUE-THU, 11AM-10:30PM
+      2 HR LOADING ONLY: MON-SAT, 8AM-4:30PM (EXCEPT AS ABOVE)
+      30 MIN PAID PARKING: ALL OTHER TIMES
+      """,
+    """
+      LOADING ONLY: MON-FRI, 2:30PM-5PM
+      PAID PARKING: DAILY, 6AM-9:30AM
+      PAID PARKING: DAILY, 10AM-11:30AM
+      2 HR PAID PARKING: MON-FRI, 9:30AM-5:30PM (EXCEPT AS ABOVE)
+      PERMIT ONLY: ALL OTHER TIMES
+      """,
+  )
+
+  sign = Sign(reading.read_sign(text))
+  expect sign.line_count() == text.lines().size
+  expect_best_order(sign)
 }

@@ -1,5 +1,5 @@
 // A grid together with its sign. Only this module can make one, so the two always agree.
-import ./layers
+import ./layers { Draft }
 import ./order
 import ./reading
 import ./statement { Statement }
@@ -15,11 +15,18 @@ pub type Sign {
   claim reads_as(@text, @week)
   claim order.has_no_misplaced_rule(@statements, @week)
 
-// The search for few lines isn't proved, so its answer is read back on every call.
 pub fn Sign.new(week: Week) -> Sign {
   claim result.week == week
 
-  statements = layers.statements_for(week)
+  Sign.of(Draft(week))
+}
+
+// The search for few lines isn't proved, so its answer is read back on every call.
+pub fn Sign.of(draft: Draft) -> Sign {
+  claim result.week == draft.week
+  claim result.line_count() <= draft.line_count()
+
+  (week, statements) = (draft.week, draft.in_order())
   text = statements.map(line => "{wording.statement_text(line)}\n").join("")
   if not reads_as(text, week) { panic("the sign doesn't read back as its grid") }
   Sign { week, statements, text }

@@ -108,19 +108,27 @@ test "a free hole in a block is an exception" {
     == ["FREE PARKING: WED, NOON-2PM", "PAID PARKING: MON-FRI, 9AM-6PM (EXCEPT AS ABOVE)"]
 }
 
-test "free time is stated if the rest is hard to list" {
-  expect lines_for([
+test "free time is stated only if that saves a line" {
+  blocks = [
     hours(:permit, mon, sun, 0, 24),
     hours(:free, tue, tue, 9, 12),
     hours(:free, thu, thu, 9, 12),
     hours(:free, sat, sat, 9, 12),
     hours(:no_parking, wed, wed, 3, 4),
-  ])
-    == [
-      "NO PARKING: WED, 3AM-4AM",
-      "FREE PARKING: TUE, THU & SAT, 9AM-NOON",
-      "PERMIT ONLY: ALL OTHER TIMES",
-    ]
+  ]
+
+  expect lines_for(blocks) == [
+    "NO PARKING: WED, 3AM-4AM",
+    "PERMIT ONLY: WED, FRI, SUN & MON, ALL DAY (EXCEPT AS ABOVE)",
+    "PERMIT ONLY: MON-SAT, NOON-9AM NEXT DAY (EXCEPT AS ABOVE)",
+  ]
+
+  expect lines_for(blocks + [hours(:free, mon, fri, 20, 22)]) == [
+    "NO PARKING: WED, 3AM-4AM",
+    "FREE PARKING: MON-FRI, 8PM-10PM",
+    "FREE PARKING: TUE, THU & SAT, 9AM-NOON",
+    "PERMIT ONLY: ALL OTHER TIMES",
+  ]
 }
 
 test "periods cross midnight and the end of the week" {

@@ -1,4 +1,5 @@
 // Finds small changes to the grid that would save a line. It only proposes them.
+import ./layers { Draft }
 import ./sign { Sign }
 import ./slot_set { SlotSet }
 import ./statement { Period, Statement, days_where }
@@ -26,8 +27,13 @@ pub fn suggestions_for(current: Sign) -> List<Suggestion> {
 
   var found = List<Suggestion>()
   ideas = small_ideas(current)
+  draft_lines = Draft(current.week).line_count()
   for idea in ideas.first_items(line_budget / (current.line_count() + 1)) {
-    if Suggestion.of(current, idea) is some(next) and not found.any(other => other.beats(next)) {
+    // Most ideas save nothing, which shows before their lines are put in order.
+    draft = Draft(idea)
+    if draft.line_count() >= draft_lines { continue }
+
+    if Suggestion.of(current, draft) is some(next) and not found.any(other => other.beats(next)) {
       found.push(next)
     }
   }
@@ -35,9 +41,9 @@ pub fn suggestions_for(current: Sign) -> List<Suggestion> {
   found.sorted_by(suggestion => suggestion.after.line_count())
 }
 
-fn Suggestion.of(before: Sign, changed: Week) -> Suggestion? {
-  if not is_small_change(before.week, changed) { return none }
-  after = Sign(changed)
+fn Suggestion.of(before: Sign, changed: Draft) -> Suggestion? {
+  if not is_small_change(before.week, changed.week) { return none }
+  after = Sign.of(changed)
   if after.line_count() < before.line_count() { Suggestion { before, after } } else { none }
 }
 

@@ -29,7 +29,7 @@ pub table Limit | minutes: LimitMinutes? | label: Str {
 
 pub type Rule = free | no_parking | loading(Limit) | permit | paid(Limit)
 
-// Every rule, the strictest first, which is the order that drivers expect on a sign.
+// Every rule. This order breaks ties in the search for few lines, and `rank` gives a sign's order.
 pub const all_rules: List<Rule> = [Rule.no_parking]
   + Limit.all.map(limit => Rule.loading(limit))
   + [Rule.permit]

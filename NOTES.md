@@ -7,6 +7,8 @@
 4. No rule changes unless I paint it, undo, or approve a change that I was shown.
 5. A suggested change is small, alters only what it lists, and does save a line.
 6. The file that I save holds the sign that I see, and a file that isn't a sign is left alone.
+7. No rule stands below a milder one without need. A sign leaves the strictest-first order only to save a line, and even then a rule comes straight after a milder one only where one of its lines gives way to that rule.
+8. Putting a sign in order never costs it a line.
 
 ## Other rules
 - The week repeats, from Monday to Sunday. There are no dates, holidays or clock changes.
@@ -14,7 +16,9 @@
 - A limit starts when the car arrives or the period begins, whichever is later. It runs on through midnight while the rule stays the same, and starts again when the rule changes, even from 2 hr paid to 1 hr paid.
 - There are four drivers: one who doesn't pay, one who pays, a permit holder and a delivery. Each may use only free time and their own kind of period, so a permit doesn't excuse paying.
 - A small change alters at most an hour of any day, and three hours of the week.
-- Lines go strictest first, unless another order is shorter. Free time gets a line only where that makes the sign shorter.
+- Strictest first means no parking, loading, permit, paid, free. Within loading or paid, the shortest limit comes first and no limit comes last. A rule's lines stay together. This goes for the screen, a suggestion and the file.
+- Where a sign has to leave that order, it takes the strictest top rule that costs no line, then the strictest second, and so on. Free time gets a line only where that saves one. On a very ragged grid, these two searches may stop early.
+- A file whose lines are in another order still opens, and its sign is shown in order. It counts as saved, and keeps its own order until `s` is pressed.
 - A curb that's always free has a sign of no lines, which is saved as an empty file.
 - A suggestion may loosen a rule or tighten it. On a sign of more than about ten lines, only the smallest ideas are tried.
 - While a suggestion is shown, only `y`, `v`, Esc, scrolling and Ctrl-C work. It can't be approved in a window smaller than 80 by 18, which might hide its changes.

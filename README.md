@@ -39,13 +39,15 @@ Tip: changing SAT, 9AM-9:30AM saves 1 line. v to view
 To try it, press Space, Right 17 times, Down 4 times and `p`. The sign reads `PAID PARKING: MON-FRI, 9AM-6PM`.
 
 ## Reading a sign
-Time that no line mentions is free. Hours belong to the day that they start on. `12AM` starts a day, and `MIDNIGHT` ends it. A line that says `(EXCEPT AS ABOVE)` or `ALL OTHER TIMES` gives way to the lines above it.
+Time that no line mentions is free. Hours belong to the day that they start on. `12AM` starts a day, and `MIDNIGHT` ends it. A line that says `(EXCEPT AS ABOVE)` or `ALL OTHER TIMES` gives way to the lines above it. The strictest rule comes first, unless another order saves a line.
 
 ## How sure it is
 **Proved**
 - For any grid, driver and minute of arrival, the leave-by time is the first minute at which staying would break a rule, and if there's none, staying never would. So a driver who obeys it is never in a no-parking period, or in one that's kept for someone else.
 - The grid changes only by painting, undoing or approving. Painting alters just the selected half hours. Approving gives exactly the grid of the suggestion under review, and does nothing if there isn't one.
 - A save writes the current sign's text, and reports success only if the write succeeded.
+- On every sign, a rule comes straight after a milder one only where one of its lines gives way to that rule.
+- Putting a sign in order never adds to the lines that the search for a short sign found.
 
 **Checked on every call**
 - Each sign's text is read back, by separate code, and compared with the grid before it's shown or saved. If they ever differed, the key would be undone and an error shown.
@@ -54,5 +56,7 @@ Time that no line mentions is free. Hours belong to the day that they start on. 
 **Only tested**
 - That the words mean to a person what the reading code takes them to mean.
 - That each kind of driver may use their own kind of period, and that each limit is as long as its name says.
+- Which of two rules is the stricter, and which rules a line gives way to.
+- That a rule's lines stay together, and that a sign leaves the order only to save a line. On grids of up to five rules, signs are compared with every order that would put a stricter rule higher.
 - That signs are short and that suggestions are found. Both are searches, which can miss the best answer.
 - The keys, which half hours a block selects, undo, opening a file, and all that's drawn, including the leave-by wording and a suggestion's list of changes.

@@ -2,8 +2,8 @@
 import ./layers { Draft }
 import ./sign { Sign }
 import ./slot_set { SlotSet }
-import ./statement { Period, Statement, days_where }
-import ./week { Rule, Week, slots_per_day, slots_per_week, wrap_slot }
+import ./statement { Period, Statement, TimeOfDay, days_where }
+import ./week { Rule, Slot, Week, slots_per_day, slots_per_week, wrap_slot }
 
 // A small change alters at most an hour of any day, and three hours of the week.
 const max_slots_a_day = 2
@@ -98,19 +98,36 @@ fn small_ideas(current: Sign) -> List<Week> {
   ideas.keys().sorted_by(idea => changed_count(current.week, idea, 0, slots_per_week))
 }
 
-// Moves each place where the rule changes a little earlier, and a little later.
+// An edge is a slot whose rule differs from the one before it. Each is moved by itself, and along
+// with the same edge on other days. These ideas come from the grid alone, so they don't depend on
+// how its sign happens to be worded or ordered.
 fn moved_edges(current: Week) -> List<Week> {
-  var ideas = List<Week>()
+  var ideas = List<Week>(), alike = Map<(TimeOfDay, Rule, Rule), List<Slot>>()
   for edge, later in current.rules {
     earlier = current.rules[wrap_slot(edge - 1)]
     if earlier == later { continue }
 
-    var sooner = current, delayed = current
-    for step in 0..max_slots_a_day {
-      sooner.rules[wrap_slot(edge - 1 - step)] = later
-      delayed.rules[wrap_slot(edge + step)] = earlier
-      ideas.extend([sooner, delayed])
+    ideas.append(moved_together(current, [edge]))
+    alike.get_or_insert((edge % slots_per_day, earlier, later), []).push(edge)
+  }
+
+  for _, edges in alike {
+    if edges.size > 1 { ideas.append(moved_together(current, edges)) }
+  }
+
+  ideas
+}
+
+// Moves these edges a little earlier, and a little later.
+fn moved_together(current: Week, edges: [Slot]) -> List<Week> {
+  var ideas = List<Week>(), sooner = current, delayed = current
+  for step in 0..max_slots_a_day {
+    for edge in edges {
+      sooner.rules[wrap_slot(edge - 1 - step)] = current.rules[edge]
+      delayed.rules[wrap_slot(edge + step)] = current.rules[wrap_slot(edge - 1)]
     }
+
+    ideas.extend([sooner, delayed])
   }
 
   ideas

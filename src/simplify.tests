@@ -1,5 +1,6 @@
 import ./samples {
-  Block, Stroke, fri, half_hours, hours, mon, painted_with, sat, sun, thu, wed, week_of,
+  Block, Stroke, fri, half_hours, hours, mon, ordinary_curb, painted_with, sat, sun, thu, tue, wed,
+  week_of,
 }
 import ./wording { period_text }
 
@@ -36,6 +37,24 @@ test "a gap at the end of the week is closed" {
   expect suggestion.after.text == "PERMIT ONLY: DAILY, 10PM-6AM NEXT DAY\n"
   expect suggestion.changes().map(change => (period_text(change.when), change.from, change.to))
     == [("SUN, 11:30PM-12:30AM NEXT DAY", Rule.free, Rule.permit)]
+}
+
+// No line of this sign names 6PM-6:30PM by itself, so dropping or merging lines doesn't find it.
+test "an edge is moved on all the days that have it, whatever the sign's lines are" {
+  blocks = [
+    half_hours(:paid(:two_hours), mon, fri, 24, 31),
+    hours(:permit, mon, sun, 18, 30),
+    hours(:loading(:unlimited), mon, fri, 9, 12),
+    hours(:no_parking, mon, fri, 7, 9),
+    half_hours(:no_parking, mon, fri, 31, 37),
+    hours(:no_parking, tue, tue, 12, 14),
+  ]
+
+  sign = Sign(week_of(blocks))
+  [weekend, weekday] = suggestions_for(sign) else panic("expected two")
+  expect [sign, weekend.after, weekday.after].map(shown => Int(shown.line_count())) == [6, 5, 5]
+  expect weekend.after.week == week_of(blocks + [half_hours(:free, sat, sun, 36, 37)])
+  expect weekday.after.week == week_of(blocks + [half_hours(:permit, mon, fri, 36, 37)])
 }
 
 test "a suggestion's sign has the strictest rule first" {
@@ -79,4 +98,18 @@ test "a speck beside one period is always noticed" (period: Period, speck: week.
   var specked = painted_with([Stroke { rule: paid, period }])
   specked.rules[speck] = :no_parking
   expect suggestions_for(Sign(specked)).any(suggestion => suggestion.after.line_count() <= 1)
+}
+
+// The fewest lines that she can get to by approving a suggestion, or by keeping the sign.
+fn fewest_lines_offered(sign: Sign) -> Size {
+  if suggestions_for(sign).first() is some(best) {
+    best.after.line_count()
+  } else {
+    sign.line_count()
+  }
+}
+
+test "three more curbs that lost their tips when signs were put in order" {
+  sign = Sign(ordinary_curb(each(u64(702), 2435, 2949)))
+  expect fewest_lines_offered(sign) == sign.line_count() - 1
 }

@@ -1,3 +1,4 @@
+import ./reading
 import ./samples {
   Block, Stroke, fri, half_hours, hours, mon, ordinary_curb, painted_with, sat, sun, thu, tue, wed,
   week_of,
@@ -112,4 +113,17 @@ fn fewest_lines_offered(sign: Sign) -> Size {
 test "three more curbs that lost their tips when signs were put in order" {
   sign = Sign(ordinary_curb(each(u64(702), 2435, 2949)))
   expect fewest_lines_offered(sign) == sign.line_count() - 1
+}
+
+// The first search takes six lines for both grids, and only the second finds five for the tidy one.
+test "a change is suggested even if its line is saved only once the sign is in order" {
+  sign = Sign(reading.read_sign("""
+    30 MIN PAID PARKING: MON-SAT, 6PM-10PM
+    30 MIN PAID PARKING: SAT & SUN, 6:30PM-11:30PM
+    1 HR PAID PARKING: MON, 6:30AM-7:30AM
+    1 HR PAID PARKING: TUE-FRI, 6:30AM-8:30AM
+    LOADING ONLY: DAILY, 10PM-11:30AM NEXT DAY (EXCEPT AS ABOVE)
+    2 HR PAID PARKING: ALL OTHER TIMES
+    """))
+  expect sign.line_count() == 6 and fewest_lines_offered(sign) == 5
 }

@@ -71,9 +71,10 @@ pub fn SlotSet.each(self, visit: fn(Slot)) {
 pub fn SlotSet.run_lengths(self) -> [Int; slots_per_week] {
   var lengths = [0; slots_per_week], length = 0
 
-  // The second lap finishes the run that crosses the end of the week.
-  for step in reverse 0..2 * slots_per_week {
-    slot = step % slots_per_week
+  // A run that reaches the end of the week goes on through the one that begins it.
+  while length < slots_per_week and @has(length) { length += 1 }
+
+  for slot in reverse 0..slots_per_week {
     length = if @has(slot) { min(length + 1, slots_per_week) } else { 0 }
     lengths[slot] = length
   }

@@ -34,3 +34,10 @@ test "a full set has a week of room everywhere, and no stretch that begins" {
   full = SlotSet.of_period(all_times)
   expect full.run_lengths().all(length => length == 336) and full.stretches().is_empty()
 }
+
+test "a run lasts until the next slot that's missing" (missing: List<Slot>) {
+  set = SlotSet.of_period(all_times).without(set_of(missing))
+  for slot, length in set.run_lengths() {
+    expect length == (missing.map(gap => (gap - slot).floor_mod(336)).min() else 336)
+  }
+}

@@ -96,7 +96,8 @@ fn is_small_change(before: Week, after: Week) -> Bool {
 // Returns grids that are close to this one and may have a shorter sign, the closest first.
 fn small_ideas(current: Sign) -> List<Week> {
   var ideas = Set<Week>()
-  for idea in moved_edges(current.week) + dropped_lines(current) + merged_lines(current) {
+  from_lines = dropped_lines(current) + merged_lines(current)
+  for idea in moved_edges(current.week) + from_lines + repeated_periods(current.week) {
     if idea != current.week and is_small_change(current.week, idea) { ideas.add(idea) }
   }
 
@@ -136,6 +137,37 @@ fn moved_together(current: Week, edges: [Slot]) -> List<Week> {
   }
 
   ideas
+}
+
+// Repeats each period of up to an hour on the other days that have the same rules around it.
+fn repeated_periods(current: Week) -> List<Week> {
+  var ideas = List<Week>()
+  for first, rule in current.rules {
+    if current.rules[wrap_slot(first - 1)] == rule { continue }
+
+    for length in 1..=max_slots_a_day {
+      if current.rules[wrap_slot(first + length)] != rule {
+        ideas.push(repeated(current, first, length))
+        break
+      }
+    }
+  }
+
+  ideas
+}
+
+fn repeated(current: Week, first: Slot, length: Int) -> Week {
+  var idea = copy current
+  for start in first % slots_per_day..slots_per_week by slots_per_day {
+    is_alike = [-1, length].all(offset => {
+      current.rules[wrap_slot(start + offset)] == current.rules[wrap_slot(first + offset)]
+    })
+
+    if not is_alike { continue }
+    for slot in start..start + length { idea.rules[wrap_slot(slot)] = current.rules[first] }
+  }
+
+  idea
 }
 
 fn dropped_lines(current: Sign) -> List<Week> {

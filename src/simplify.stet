@@ -30,13 +30,17 @@ pub fn suggestions_for(current: Sign) -> List<Suggestion> {
   tried = ideas.first_items(line_budget / (current.line_count() + 1))
   draft_lines = Draft(current.week).line_count()
   for idea in tried {
-    // Putting a draft in order now and then saves a line. That's slow on a sign too long to try
+    // Most ideas save nothing, which shows before their lines are worded and read back. Putting a
+    // draft in order now and then saves a line, but it's slow on a sign that's too long to try
     // every idea, so there the draft itself has to be shorter.
     draft = Draft(idea)
-    if tried.size < ideas.size and draft.line_count() >= draft_lines { continue }
+    is_shorter = if tried.size < ideas.size {
+      draft.line_count() < draft_lines
+    } else {
+      draft.in_order().size < current.line_count()
+    }
 
-    // Most ideas save nothing, which shows before their lines are worded and read back.
-    if draft.in_order().size >= current.line_count() { continue }
+    if not is_shorter { continue }
 
     if Suggestion.of(current, draft) is some(next) and not found.any(other => other.beats(next)) {
       found.push(next)

@@ -12,24 +12,46 @@ pub type Document {
   // Why the last save failed, if it did.
   pub readonly save_error: Text? = none,
 }
+  claim every method { @path == old @path }
 
 pub fn Document.new(path: Path, saved: Week?) -> Document {
   Document { app: App(saved else Week {}), path, saved }
 }
 
 pub fn Document.open(path: Path) -> Document {
-  text = io.read_text(path) catch io.Error { reason: :missing, .. } { return Document(path, none) }
+  claim never uses files except [files.read]
+  claim before io.read_text(from, _) { from == path }
+  claim if succeeds { result.path == path and not result.has_unsaved_changes() }
 
-  // Some editors begin a file with a byte-order mark.
-  Document(path, reading.read_sign(text.trim_prefix("\u{feff}")))
+  // There's a Document only for a file that's missing, or that reads as the grid it starts with.
+  claim if succeeds {
+    if result.saved is some(week) {
+      any io.read_text(_, _) returned text { reading.read_sign(without_mark(text)) == week }
+    } else {
+      io.read_text failed io.Error { reason: :missing, .. }
+    }
+  }
+
+  text = io.read_text(path) catch io.Error { reason: :missing, .. } { return Document(path, none) }
+  Document(path, reading.read_sign(without_mark(text)))
 }
+
+// Some editors begin a file with a byte-order mark.
+fn without_mark(text: Str) -> Str { text.trim_prefix("\u{feff}") }
 
 pub fn Document.has_unsaved_changes(self) -> Bool { @app.sign.week != (@saved else Week {}) }
 
 // Returns whether it was saved.
 pub fn Document.save(edit self) -> Bool {
-  claim before io.save(_, contents, _) { contents == (old self).app.sign.text.bytes }
-  claim if result { io.save returned _ } else { @saved == old @saved }
+  claim before io.save(path, contents, is_durable) {
+    path == (old self).path and contents == (old self).app.sign.text.bytes and is_durable
+  }
+
+  // It always tries, and counts the sign as saved just if that worked.
+  claim io.save.calls.size == 1 and result == (io.save returned _)
+  claim if result { @saved == @app.sign.week } else { @saved == old @saved }
+  claim @app.sign == old @app.sign
+  claim never uses files except [io.save]
 
   io.save(@path, @app.sign.text) catch e {
     @save_error = "{e.unquoted()}"

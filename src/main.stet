@@ -17,6 +17,27 @@ data Options {
 
 Options is cli.Cli { file as "FILE" }
 
+const default_file: Path = "sign.txt"
+
+// The view is given the file that she named, and only if that was read as a sign or found to be
+// missing. Nothing else writes a file, and the view's own claims say that it writes only that one.
+claim before run_on_screen(state) {
+  any cli.read<Options>(_, _, _, _, _) returned options {
+    state.document.path == file_named(options)
+  }
+}
+
+claim before run_on_screen(state) {
+  any Document.open(_) returned opened { state.document.path == opened.path }
+}
+
+claim never uses files except [files.read, Document.save]
+claim never uses Document.save except [view.show]
+
+fn file_named(options: Options) -> Path {
+  if options.file is some(file) { file.path() } else { default_file }
+}
+
 // How long the program has to finish after a signal such as SIGTERM.
 const time_to_stop = 5s
 
@@ -39,7 +60,7 @@ fn run_on_screen(edit state: view.State) -> ui.Ending {
 
 fn main() -> u8 {
   options = cli.read<Options>("curbsign") catch e { return cli.report(e) }
-  path: Path = if options.file is some(file) { file.path() } else { "sign.txt" }
+  path = file_named(options)
   opened = Document.open(path) catch e {
     return match e {
       io.Error(reason) => io.report(1, "curbsign: can't read {reason}")

@@ -68,6 +68,19 @@ test "the command line can name the file" {
   expect Fs.files["elm.txt"] == "LOADING ONLY: MON, 9AM-9:30AM\n" and not Fs.files.has("sign.txt")
 }
 
+test "a save, from either key, touches no file but the one that was named" {
+  Env.arguments = ["elm.txt"]
+  for name in ["sign.txt", "elm.txt"] { Fs.files[name] = copy nights.bytes }
+  expect run_with(each("nsq", "nqs")) == 0
+  expect Fs.files.size == 2 and Fs.files["sign.txt"] == nights
+  expect Fs.files["elm.txt"] == "NO PARKING: MON, 9AM-9:30AM\n{nights}"
+}
+
+test "a second file on the command line is refused" {
+  Env.arguments = ["elm.txt", "oak.txt"]
+  expect main() == 2 and Fs.files.is_empty()
+}
+
 test "nothing is written unless she saves" {
   Fs.files["sign.txt"] = copy nights.bytes
   expect run_with(each("q", "nqd", "nuq")) == 0 and Fs.files["sign.txt"] == nights

@@ -1,4 +1,5 @@
 // What the screen shows, and what each key does.
+import io
 import extra/term_ui as ui
 import extra/tui { Key, Run, Style }
 import ./app { App, Brush, Command }
@@ -52,6 +53,9 @@ table brush_help(brush: Brush) -> (Str, Str) {
 
 // This runs several times for each key, so it changes the state only inside a handler.
 pub fn show(edit state: State) {
+  claim state.document.path == old state.document.path
+  claim before io.save(path, _, _) { path == old state.document.path }
+
   file_status(state.document)
   body(edit state.document.app)
 

@@ -70,6 +70,22 @@ pub fn App.apply(edit self, command: Command) {
     )
   }
 
+  // Undo gives back the grid from before the latest change that hasn't been undone. Every change is
+  // remembered, and nothing else is.
+  claim if old @reviewing is none and command == :undo {
+    if (old @history).last() is some(earlier) {
+      @sign.week == earlier and @history == (old @history)[..old @history.size - 1]
+    } else {
+      @sign.week == old @sign.week and @history.is_empty()
+    }
+  } else if @sign.week == old @sign.week {
+    @history == old @history
+  } else {
+    @history.size == old @history.size + 1
+      and @history[..old @history.size] == old @history
+      and @history[old @history.size] == old @sign.week
+  }
+
   if @reviewing is some(index) {
     match command {
       :approve => @change_to(@suggestions[index].after.week)

@@ -6,6 +6,7 @@ import io
 import screen_io { ScreenIo }
 import terminal
 import extra/term_ui as ui
+import ./app { App }
 import ./document { Document }
 import ./reading
 import ./view
@@ -33,6 +34,10 @@ claim before run_on_screen(state) {
 
 claim never uses files except [files.read, Document.save]
 claim never uses Document.save except [view.show]
+
+// Nothing starts the editor again with another grid, which would go round the claims on its
+// commands.
+claim never uses App.new except [Document.open]
 
 fn file_named(options: Options) -> Path {
   if options.file is some(file) { file.path() } else { default_file }

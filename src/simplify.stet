@@ -17,6 +17,7 @@ const line_budget = 4000
 pub type Suggestion { pub readonly before: Sign, pub readonly after: Sign }
   claim @after.statements.size < @before.statements.size
   claim is_small_change(@before.week, @after.week)
+  claim @after.week != @before.week
 
 // One stretch of the week that a suggestion alters.
 pub data Change { when: Period, from: Rule, to: Rule }
@@ -51,7 +52,7 @@ pub fn suggestions_for(current: Sign) -> List<Suggestion> {
 }
 
 fn Suggestion.of(before: Sign, changed: Draft) -> Suggestion? {
-  if not is_small_change(before.week, changed.week) { return none }
+  if changed.week == before.week or not is_small_change(before.week, changed.week) { return none }
   after = Sign.of(changed)
   if after.line_count() < before.line_count() { Suggestion { before, after } } else { none }
 }

@@ -72,12 +72,37 @@ spec fn rule_at(week: Week, minute: Int) -> Rule { week.rules[minute.floor_div(3
 
 // Whether a vehicle that has stood there since `arrival` may still be there during `minute`.
 spec fn is_lawful(week: Week, driver: Driver, arrival: Int, minute: Int) -> Bool {
-  may_use(driver, rule_at(week, minute)) and not has_used_up_limit(week, arrival, minute)
+  is_welcome(driver, rule_at(week, minute)) and not has_used_up_limit(week, arrival, minute)
+}
+
+// These two say again what `may_use` and Limit's table do, so that a slip in either fails the
+// proof. Don't merge them with the code.
+spec fn is_welcome(driver: Driver, rule: Rule) -> Bool {
+  match rule {
+    :free => true
+    :no_parking => false
+    :loading(_) => driver == :delivery
+    :permit => driver == :permit_holder
+    :paid(_) => driver == :paying
+  }
+}
+
+spec fn minutes_allowed(rule: Rule) -> Int? {
+  (:loading(limit) | :paid(limit)) = rule else return none
+  match limit {
+    :unlimited => none
+    :quarter_hour => 60 / 4
+    :half_hour => 60 / 2
+    :one_hour => 60
+    :two_hours => 2 * 60
+    :three_hours => 3 * 60
+    :four_hours => 4 * 60
+  }
 }
 
 spec fn has_used_up_limit(week: Week, arrival: Int, minute: Int) -> Bool {
   rule = rule_at(week, minute)
-  rule.limit().minutes is some(limit)
+  minutes_allowed(rule) is some(limit)
     and arrival <= minute - limit
     and every past in minute - limit..minute { rule_at(week, past) == rule }
 }

@@ -1,3 +1,9 @@
+import system { FakeDisk }
+import ./samples { Stroke, hours, mon, ordinary_curb, painted_with, week_of }
+import ./screens { day_named, press, row, state_with, time_named }
+
+with Fs, Disk = FakeDisk.new()
+
 fn leave_text(arrival: Minute, minute: Size) -> Text {
   deadline_text(arrival, Deadline { minute, rule: :no_parking })
 }
@@ -16,3 +22,119 @@ test "a deadline that's a week away isn't taken for today's" {
 
 expect [1, 60, 125, 1440, 10_079].map(minutes => duration_text(minutes))
   == ["1m", "1h", "2h 5m", "1d", "6d 23h 59m"]
+
+// The minute that a driver takes "FRI 6PM" to mean. It's the first Friday from the day of arrival
+// on, or with "next" the one after that.
+fn read_deadline(words: [Str], arrival: Int) -> Int {
+  if words[0] == "next" { return read_deadline(words[1..], arrival) + 7 * 1440 }
+
+  var day = arrival / 1440
+  while day % 7 != day_named(words[0]) { day += 1 }
+  day * 1440 + time_named(words[1])
+}
+
+// Reads "2d", "15h" or "30m" as minutes. Any other word is none.
+fn read_length(word: Str) -> Int? {
+  unit = match word.last_bytes(1) {
+    "d" => 1440
+    "h" => 60
+    "m" => 1
+    else => return none
+  }
+
+  word.first_bytes(word.size - 1).to_int().map(count => count * unit)
+}
+
+// No stay with a deadline is longer than a week and the longest limit.
+const longest_stay = 7 * 1440 + 240
+
+test "every deadline reads back, from either end of any day" {
+  for day in 0..7 {
+    for arrival in [day * 1440, day * 1440 + 1439] {
+      for minute in arrival + 1..=arrival + longest_stay {
+        expect read_deadline(leave_text(arrival, minute).words().list(), arrival) == minute
+      }
+    }
+  }
+}
+
+test "every length of stay reads back" {
+  for minutes in 1..=longest_stay {
+    expect duration_text(minutes).words().filter_map(word => read_length(word)).sum() == minutes
+  }
+}
+
+const drivers: List<(Text, Driver)> = [
+  ("Not paying", :not_paying),
+  ("Paying", :paying),
+  ("Permit holder", :permit_holder),
+  ("Delivery", :delivery),
+]
+
+// Takes the cursor to each arrival, and compares what the screen says with the proved answer.
+fn expect_told_the_truth(week: Week, arrivals: [Minute]) {
+  var state = state_with(week)
+  for arrival in arrivals {
+    edit app = state.document.app
+    while app.cursor.slot() != arrival / 30 { app.apply(:move(:half_hours(1))) }
+    while app.cursor.minute != arrival {
+      app.apply(:move(:minutes(if app.cursor.minute < arrival { 1 } else { -1 })))
+    }
+
+    screen = press(edit state, "").text()
+    title = row(screen, "Arriving")
+    (when, some(rule)) = title.trim_prefix("Arriving ").cut_text(": ") else panic("it has no rule")
+    expect read_deadline(when.words().list(), 0) == arrival
+    expect rule.starts_with("{week.rules[arrival / 30].heading()} ─")
+
+    for (name, driver) in drivers {
+      told = row(screen, name)
+      due = stay.leave_by(week, driver, arrival)
+      expect_verdict(told.trim_prefix("{name} "), week, arrival, due)
+    }
+  }
+}
+
+fn expect_verdict(told: Str, week: Week, arrival: Minute, due: Deadline?) {
+  expect (told == "No need to leave") == (due is none)
+  deadline = due else return
+  expect (told == "May not park") == (deadline.minute == arrival)
+  if deadline.minute == arrival { return }
+
+  words = (told.strip_prefix("Leave by ") else panic("it says {told}")).words().list()
+  expect read_deadline(words, arrival) == deadline.minute
+  expect words.filter_map(word => read_length(word)).sum() == deadline.minute - arrival
+
+  // If the rule is the same as a minute earlier, only its limit can have ended the stay.
+  expect told.ends_with(
+    if week.rules[(deadline.minute - 1) / 30 % 336] == deadline.rule {
+      " {deadline.rule.limit().label} limit is up"
+    } else {
+      " {deadline.rule.heading()} begins"
+    }
+  )
+}
+
+test "the screen tells each driver the proved time, on any grid" (
+  strokes: List<Stroke>,
+  arrivals: [Minute; 4],
+) {
+  expect_told_the_truth(painted_with(strokes.first_items(4)), arrivals)
+}
+
+test "the screen tells each driver the proved time, all through an ordinary curb's week" {
+  for seed in 0..12 {
+    arrivals: List<Minute> = List.filled_by(20, step => (seed * 37 + step * 503) % 10_080)
+    expect_told_the_truth(ordinary_curb(u64(seed)), arrivals)
+  }
+}
+
+test "the longest words fit on the screen, for a stay of more than a week" {
+  rule = each(week.Rule.paid(:four_hours), :loading(:quarter_hour))
+  expect_told_the_truth(week_of([hours(rule, mon, mon, 8, 13)]), [
+    9 * 60 + 1,
+    12 * 60 + 59,
+    13 * 60 + 1,
+    10_079,
+  ])
+}

@@ -1,6 +1,7 @@
 // A Session runs the view with no terminal.
 import io
 import system { FakeDisk }
+import ./screens { press, row }
 
 with Fs, Disk = FakeDisk.new()
 
@@ -15,9 +16,8 @@ const end = "\x1b[F"
 const working_hours = " " + right.repeat(17) + down.repeat(4)
 
 fn frame_after(keys: Str, size: (Int, Int) = (80, 24)) -> tui.Frame {
-  var state = State { document: Document("sign.txt", none) }, session = ui.Session.new(size)
-  session.send_keys(keys, uses_alt: false)
-  session.render((edit provider) => with ui.View = edit provider { show(edit state) })
+  var state = State { document: Document("sign.txt", none) }
+  press(edit state, keys, size)
 }
 
 fn screen_after(keys: Str) -> Text { frame_after(keys).text() }
@@ -59,13 +59,6 @@ test "a night can be painted across the end of the week" {
 test "a wide window has wider cells, and a tiny one is drawn as far as it goes" {
   expect frame_after("", (130, 30)).text().contains("WED {"·".repeat(96)}")
   expect frame_after("n", (each(1, 5, 40), each(1, 3, 10))).rows > 0
-}
-
-// Returns the row that begins with these words, with single spaces.
-fn row(screen: Str, start: Str) -> Text {
-  line =
-    screen.lines().first_where(line => line.starts_with(start)) else panic("no {start} in {screen}")
-  line.words().list().join(" ")
 }
 
 test "each driver is told when to leave, and why" {

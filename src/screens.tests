@@ -1,0 +1,39 @@
+// Draws the whole screen for a test, and reads its words as a person would. None of the reading
+// uses the program's own names or arithmetic.
+import extra/term_ui as ui
+import extra/tui
+import ./document { Document }
+import ./view
+import ./week { Week }
+
+pub fn state_with(week: Week) -> view.State { view.State { document: Document("sign.txt", week) } }
+
+pub fn press(edit state: view.State, keys: Str, size: (Int, Int) = (80, 24)) -> tui.Frame {
+  var session = ui.Session.new(size)
+  session.send_keys(keys, uses_alt: false)
+  session.render((edit provider) => with ui.View = edit provider { view.show(edit state) })
+}
+
+// Returns the row that begins with these words, with single spaces.
+pub fn row(screen: Str, start: Str) -> Text {
+  line =
+    screen.lines().first_where(line => line.starts_with(start)) else panic("no {start} in {screen}")
+  line.words().list().join(" ")
+}
+
+pub fn day_named(name: Str) -> Int {
+  ["MON", "TUE", "WED", "THU", "FRI", "SAT", "SUN"].find(name) else panic("{name} isn't a day")
+}
+
+// Minutes since the start of the day that's named.
+pub fn time_named(time: Str) -> Int {
+  if time == "NOON" { return 12 * 60 }
+  if time == "MIDNIGHT" { return 24 * 60 }
+
+  (dial, half) = (time.first_bytes(time.size - 2), time.last_bytes(2))
+  (digits, after_colon) = dial.cut(':')
+  minutes = after_colon else "00"
+  (some(hour), some(minute)) = (digits.to_int(), minutes.to_int()) else panic("{time} isn't a time")
+  expect 1 <= hour <= 12 and 0 <= minute < 60 and minutes.size == 2 and half is "AM" | "PM"
+  (hour % 12 + if half == "PM" { 12 } else { 0 }) * 60 + minute
+}

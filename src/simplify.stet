@@ -16,8 +16,19 @@ const line_budget = 4000
 
 pub type Suggestion { pub readonly before: Sign, pub readonly after: Sign }
   claim @after.statements.size < @before.statements.size
-  claim is_small_change(@before.week, @after.week)
+  claim is_small(@before.week, @after.week)
   claim @after.week != @before.week
+
+// The rule in minutes, apart from the code's measure and constants. Don't merge the two.
+spec fn is_small(before: Week, after: Week) -> Bool {
+  minutes_altered(before, after, 0, 7 * 48) <= 3 * 60 and every day in 0..7 {
+    minutes_altered(before, after, day * 48, day * 48 + 48) <= 60
+  }
+}
+
+spec fn minutes_altered(before: Week, after: Week, first: Int, end: Int) -> Int {
+  30 * range_list(first, end).count(slot => before.rules.get(slot) != after.rules.get(slot))
+}
 
 // One stretch of the week that a suggestion alters.
 pub data Change { when: Period, from: Rule, to: Rule }
@@ -82,8 +93,12 @@ pub fn Suggestion.changes(self) -> List<Change> {
 }
 
 fn changed_count(before: Week, after: Week, first: Size, end: Size) -> Int {
+  claim result * 30 == minutes_altered(before, after, first, end)
+
   var count = 0
   for slot in first..end {
+    invariant count * 30 == minutes_altered(before, after, first, slot)
+
     if before.rules[slot] != after.rules[slot] { count += 1 }
   }
 
@@ -91,6 +106,8 @@ fn changed_count(before: Week, after: Week, first: Size, end: Size) -> Int {
 }
 
 fn is_small_change(before: Week, after: Week) -> Bool {
+  claim result == is_small(before, after)
+
   changed_count(before, after, 0, slots_per_week) <= max_slots_a_week
     and every day in 0..week.days_per_week {
       changed_count(before, after, day * slots_per_day, (day + 1) * slots_per_day)

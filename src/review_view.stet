@@ -22,7 +22,7 @@ pub fn hint(suggestions: [Suggestion]) {
   changes = best.changes()
   more = if changes.size > 1 { " and {changes.size - 1} more" } else { "" }
   ui.label(
-    "Tip: changing {period_text(changes[0].when)}{more} saves {lines_saved(best)}. v to view",
+    "Tip: changing {period_text(changes[0].when())}{more} saves {lines_saved(best)}. v to view",
     style: highlight,
   )
 }
@@ -34,7 +34,7 @@ pub fn title(suggestion: Suggestion, index: Size, count: Size) -> Text {
 pub fn changes(suggestion: Suggestion) {
   for change in suggestion.changes() {
     ui.label(
-      "{period_text(change.when)}: {change.from.heading()} → {change.to.heading()}",
+      "{period_text(change.when())}: {change.from.heading()} → {change.to.heading()}",
       style: highlight,
     )
   }
@@ -42,7 +42,7 @@ pub fn changes(suggestion: Suggestion) {
 
 pub fn changed_slots(suggestion: Suggestion) -> SlotSet {
   var slots = SlotSet()
-  for change in suggestion.changes() { slots = slots.union(SlotSet.of_period(change.when)) }
+  for change in suggestion.changes() { slots = slots.union(SlotSet.of_period(change.when())) }
   slots
 }
 

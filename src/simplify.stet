@@ -2,7 +2,7 @@
 import ./layers { Draft }
 import ./sign { Sign }
 import ./slot_set { SlotSet }
-import ./statement { Period, Statement, TimeOfDay, days_where }
+import ./statement { Length, Period, Statement, TimeOfDay, days_where }
 import ./week { Rule, Slot, Week, slots_per_day, slots_per_week, wrap_slot }
 
 // A small change alters at most an hour of any day, and three hours of the week.
@@ -31,7 +31,19 @@ spec fn minutes_altered(before: Week, after: Week, first: Int, end: Int) -> Int 
 }
 
 // One stretch of the week that a suggestion alters.
-pub data Change { when: Period, from: Rule, to: Rule }
+pub data Change { first: Slot, length: Length, from: Rule, to: Rule }
+
+pub fn Change.when(self) -> Period {
+  claim every slot in 0..336 { result.holds(slot) == @holds(slot) }
+
+  statement.stretch(@first, @length)
+}
+
+spec fn Change.holds(self, slot: Int) -> Bool { statement.is_within(slot, @first, @length) }
+
+fn Change.runs_into(self, next: Change) -> Bool {
+  wrap_slot(@first + @length) == next.first and @from == next.from and @to == next.to
+}
 
 // Returns those that save the most lines first, and among those the smallest.
 pub fn suggestions_for(current: Sign) -> List<Suggestion> {
@@ -79,17 +91,50 @@ pub fn Suggestion.lines_saved(self) -> Int { @before.line_count() - @after.line_
 
 // Lists everything that would change, in the order of the week.
 pub fn Suggestion.changes(self) -> List<Change> {
-  var slots = Map<(Rule, Rule), SlotSet>(), changes = List<Change>()
+  claim every change in result { is_true(change, @before.week, @after.week) }
+  claim lists_all(result, @before.week, @after.week, 336)
+
+  var changes = List<Change>()
   for slot, from in @before.week.rules {
-    to = @after.week.rules[slot]
-    if from != to { slots.get_or_insert((from, to), SlotSet()).add(slot) }
+    invariant every change in changes {
+      is_true(change, @before.week, @after.week) and change.first + change.length <= slot
+    }
+
+    invariant lists_all(changes, @before.week, @after.week, slot)
+
+    next = Change { first: slot, length: 1, from, to: @after.week.rules[slot] }
+    if next.from == next.to { continue }
+
+    if changes.size > 0 and changes[changes.size - 1].runs_into(next) {
+      changes[changes.size - 1].length += 1
+    } else {
+      changes.push(next)
+    }
   }
 
-  for (from, to), set in slots {
-    for when in set.stretches() { changes.push(Change { when, from, to }) }
+  // Sunday night runs into Monday morning.
+  if changes.size > 1 and changes[changes.size - 1].runs_into(changes[0]) {
+    changes[changes.size - 1].length += changes[0].length
+    _ = changes.remove(0)
   }
 
-  changes.sorted_by(change => change.when.slots()[0])
+  changes
+}
+
+// Each of its half hours has the rule that it says, and would get the other.
+spec fn is_true(change: Change, before: Week, after: Week) -> Bool {
+  change.from != change.to and every slot in 0..336 {
+    if change.holds(slot) {
+      before.rules[slot] == change.from and after.rules[slot] == change.to
+    }
+  }
+}
+
+// No half hour up to `end` is altered without being listed.
+spec fn lists_all(changes: [Change], before: Week, after: Week, end: Int) -> Bool {
+  every slot in 0..min(end, 336) {
+    before.rules[slot] == after.rules[slot] or any change in changes { change.holds(slot) }
+  }
 }
 
 fn changed_count(before: Week, after: Week, first: Size, end: Size) -> Int {

@@ -37,7 +37,7 @@ test "a gap at the end of the week is closed" {
   nights = [hours(:permit, mon, sun, 22, 30), half_hours(:free, sun, sun, 47, 49)]
   [suggestion] = suggestions_for(Sign(week_of(nights))) else panic("expected one")
   expect suggestion.after.text == "PERMIT ONLY: DAILY, 10PM-6AM NEXT DAY\n"
-  expect suggestion.changes().map(change => (period_text(change.when), change.from, change.to))
+  expect suggestion.changes().map(change => (period_text(change.when()), change.from, change.to))
     == [("SUN, 11:30PM-12:30AM NEXT DAY", Rule.free, Rule.permit)]
 }
 
@@ -85,7 +85,7 @@ test "a suggestion alters exactly what it lists" (
   for suggestion in suggestions_for(Sign(before)) {
     var after = copy before
     for change in suggestion.changes() {
-      for slot in change.when.slots() {
+      for slot in change.when().slots() {
         expect after.rules[slot] == change.from and change.from != change.to
         after.rules[slot] = change.to
       }

@@ -27,8 +27,19 @@ pub data Period { days: Days, start: TimeOfDay, length: Length }
 
 pub const all_times = Period { days: every_day, start: 0, length: slots_per_day }
 
+// What a period means: it holds each half hour that comes within `length` of a day's start time.
+pub spec fn Period.holds(self, slot: Int) -> Bool {
+  any day in 0..7 { @days[day] and is_within(slot, day * 48 + @start, @length) }
+}
+
+pub spec fn is_within(slot: Int, first: Int, length: Int) -> Bool {
+  first <= slot < first + length or first <= slot + 336 < first + length
+}
+
 // One unbroken stretch of the week.
 pub fn stretch(first: Slot, length: Length) -> Period {
+  claim every slot in 0..336 { result.holds(slot) == is_within(slot, first, length) }
+
   Period { days: only(first / slots_per_day), start: first % slots_per_day, length }
 }
 

@@ -72,3 +72,40 @@ pub fn noise(seed: u64, rules: [Rule]) -> Week {
   for edit rule in painted.rules { rule = rules[generator.below(rules.size)] }
   painted
 }
+
+// The curb with a slip of the hand: one period begins or ends up to an hour off, on up to three of
+// the days that have it.
+pub fn with_a_slip(curb: Week, seed: u64) -> Week {
+  var generator = random.new(seed), slipped = copy curb
+  edges = List.filled_by(336, slot => slot).filter(slot => is_edge(curb, slot))
+  edge = generator.choice(edges) else return slipped
+  var days = edges_like(curb, edge)
+  generator.shuffle(edit days)
+  shift = [-2, -1, 1, 2][generator.below(4)]
+  with_edges_moved(curb, days.first_items(1 + generator.below(3)), shift)
+}
+
+fn rules_around(curb: Week, slot: Int) -> (Rule, Rule) {
+  (curb.rules[(slot + 335) % 336], curb.rules[slot])
+}
+
+fn is_edge(curb: Week, slot: Int) -> Bool { rules_around(curb, slot).0 != curb.rules[slot] }
+
+// The same two rules meet at the same time of day.
+fn edges_like(curb: Week, edge: Int) -> List<Int> {
+  List
+    .filled_by(7, day => day * 48 + edge % 48)
+    .filter(slot => rules_around(curb, slot) == rules_around(curb, edge))
+}
+
+// `shift` is in half hours, and is negative for earlier.
+fn with_edges_moved(curb: Week, edges: [Int], shift: Int) -> Week {
+  var moved = copy curb
+  for edge in edges {
+    (earlier, later) = rules_around(curb, edge)
+    for slot in edge + shift..edge { moved.rules[(slot + 336) % 336] = later }
+    for slot in edge..edge + shift { moved.rules[slot % 336] = earlier }
+  }
+
+  moved
+}

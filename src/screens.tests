@@ -37,3 +37,15 @@ pub fn time_named(time: Str) -> Int {
   expect 1 <= hour <= 12 and 0 <= minute < 60 and minutes.size == 2 and half is "AM" | "PM"
   (hour % 12 + if half == "PM" { 12 } else { 0 }) * 60 + minute
 }
+
+// The text of the sign that's on the screen.
+pub fn sign_on(screen: Str) -> Text {
+  var sign = ""
+  for line in screen.lines() {
+    for letter in "NLPR·".chars {
+      if line.strip_prefix(" {letter}  ") is some(words) { sign.add("{words.trim()}\n") }
+    }
+  }
+
+  sign
+}

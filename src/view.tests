@@ -1,7 +1,7 @@
 // A Session runs the view with no terminal.
 import io
 import system { FakeDisk }
-import ./screens { press, row }
+import ./screens { press, row, sign_on }
 
 with Fs, Disk = FakeDisk.new()
 
@@ -169,15 +169,4 @@ test "no keys crash it, and a save holds the sign that's shown" (choices: List<u
   typed = choices.first_items(20).map(choice => copy keys[choice % keys.size]).join("")
   screen = frame_after("{typed}\x1bs", (120, 60)).text()
   expect io.read_text("sign.txt") == sign_on(screen)
-}
-
-fn sign_on(screen: Str) -> Text {
-  var sign = ""
-  for line in screen.lines() {
-    for letter in "NLPR·".chars {
-      if line.strip_prefix(" {letter}  ") is some(words) { sign.add("{words.trim()}\n") }
-    }
-  }
-
-  sign
 }

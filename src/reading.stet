@@ -1,9 +1,9 @@
 // Reads a sign's text back into a grid, as a driver would. It checks the code that writes signs, so
-// it works out days and times from the words alone, and shares none of that arithmetic.
+// it has its own names for rules and days, and works out times from the words alone. Don't share
+// those with the writer, or one slip would change both.
 import ./week {
-  Day, Rule, Slot, Week, all_rules, days_per_week, slots_per_day, slots_per_week, wrap_slot,
+  Day, Limit, Rule, Slot, Week, days_per_week, slots_per_day, slots_per_week, wrap_slot,
 }
-import ./wording { day_names }
 
 pub table Problem | message: LogLine {
   bad_rule        | "expected a rule and a colon, such as NO PARKING:"
@@ -16,6 +16,8 @@ pub data Unreadable { line_number: Size, problem: Problem }
 
 // Any time that the sign doesn't mention is free.
 pub fn read_sign(text: Str) -> Week {
+  claim never uses Rule.heading
+
   var posted: [Rule?; slots_per_week] = [none; slots_per_week]
   for index, line in text.upper_ascii().lines() {
     if line.is_blank() { continue }
@@ -31,7 +33,7 @@ pub fn read_sign(text: Str) -> Week {
 
 fn post_line(edit posted: [Rule?; slots_per_week], line: Str) {
   (heading, some(rest)) = line.cut(':') else fail Problem.bad_rule
-  rule = all_rules.first_where(known => known.heading() == heading) else fail Problem.bad_rule
+  rule = read_rule(heading) else fail Problem.bad_rule
   when = rest.trim()
   gives_way = when == "ALL OTHER TIMES" or when.ends_with(" (EXCEPT AS ABOVE)")
   for slot in read_period(when.trim_suffix(" (EXCEPT AS ABOVE)")) {
@@ -40,6 +42,30 @@ fn post_line(edit posted: [Rule?; slots_per_week], line: Str) {
       some(above) => if above != rule and not gives_way { fail Problem.contradiction }
     }
   }
+}
+
+fn read_rule(heading: Str) -> Rule? {
+  if heading.strip_suffix("LOADING ONLY") is some(limit) { return :loading(try read_limit(limit)) }
+  if heading.strip_suffix("PAID PARKING") is some(limit) { return :paid(try read_limit(limit)) }
+
+  match heading {
+    "NO PARKING" => :no_parking
+    "PERMIT ONLY" => :permit
+    "FREE PARKING" => :free
+    else => none
+  }
+}
+
+// Takes all that comes before the kind of rule, including the space.
+table read_limit(words: Str) -> Limit? {
+  ""        => :unlimited
+  "15 MIN " => :quarter_hour
+  "30 MIN " => :half_hour
+  "1 HR "   => :one_hour
+  "2 HR "   => :two_hours
+  "3 HR "   => :three_hours
+  "4 HR "   => :four_hours
+  else      => none
 }
 
 fn read_period(text: Str) -> List<Slot> {
@@ -127,4 +153,15 @@ fn read_day_list(text: Str) -> List<Day> {
   days
 }
 
-fn read_day(name: Str) -> Day { day_names.find(name) else fail Problem.bad_days }
+fn read_day(name: Str) -> Day {
+  match name {
+    "MON" => 0
+    "TUE" => 1
+    "WED" => 2
+    "THU" => 3
+    "FRI" => 4
+    "SAT" => 5
+    "SUN" => 6
+    else => fail Problem.bad_days
+  }
+}

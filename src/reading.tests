@@ -61,6 +61,22 @@ fn reads_back(period: Period) -> Bool {
   read_period(wording.period_text(period)).sorted() == period.slots().sorted()
 }
 
+test "every rule's heading reads back" {
+  rule = each(week.all_rules)
+  expect read_rule(rule.heading()) == rule
+}
+
+test "only loading and paid parking may have a limit, which is a word of its own" {
+  heading = each(
+    "2 HR NO PARKING",
+    "1 HR PERMIT ONLY",
+    "2 HRPAID PARKING",
+    "UNPAID PARKING",
+    "NO LIMIT PAID PARKING",
+  )
+  expect problem_in("{heading}: AT ALL TIMES") == :bad_rule
+}
+
 test "every set of days reads back" {
   for bits in 1..128 {
     days = days_where(day => ((bits >> day) & 1) == 1)

@@ -61,13 +61,29 @@ pub fn period_of(from_days: Days, start: Size, length: Length) -> Period {
 }
 
 pub fn Period.slots(self) -> List<Slot> {
+  claim every slot in 0..336 { result.has(slot) == @holds(slot) }
+
   var slots = List<Slot>()
   for day, is_included in @days {
+    invariant every slot in 0..336 { slots.has(slot) == @holds_before(day, slot) }
+
     if not is_included { continue }
-    for offset in 0..@length { slots.push(wrap_slot(day * slots_per_day + @start + offset)) }
+    for offset in 0..@length {
+      invariant every slot in 0..336 {
+        slots.has(slot) == (@holds_before(day, slot) or is_within(slot, day * 48 + @start, offset))
+      }
+
+      slots.push(wrap_slot(day * slots_per_day + @start + offset))
+    }
   }
 
   slots
+}
+
+spec fn Period.holds_before(self, end: Int, slot: Int) -> Bool {
+  any day in 0..7 {
+    day < end and @days[day] and is_within(slot, day * 48 + @start, @length)
+  }
 }
 
 // With `has_exceptions`, the lines above this one win wherever they overlap it.

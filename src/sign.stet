@@ -13,6 +13,8 @@ pub type Sign {
   pub readonly text: Text,
 }
   claim reads_as(@text, @week)
+  // The screen shows the statements, and the file holds the text.
+  claim @text == text_of(@statements)
   claim order.has_no_misplaced_rule(@statements, @week)
 
 pub fn Sign.new(week: Week) -> Sign {
@@ -27,12 +29,16 @@ pub fn Sign.of(draft: Draft) -> Sign {
   claim result.line_count() <= draft.line_count()
 
   (week, statements) = (draft.week, draft.in_order())
-  text = statements.map(line => "{wording.statement_text(line)}\n").join("")
+  text = text_of(statements)
   if not reads_as(text, week) { panic("the sign doesn't read back as its grid") }
   Sign { week, statements, text }
 }
 
 pub fn Sign.line_count(self) -> Size { @statements.size }
+
+fn text_of(statements: [Statement]) -> Text {
+  statements.map(line => "{wording.statement_text(line)}\n").join("")
+}
 
 fn reads_as(text: Str, week: Week) -> Bool {
   read_back = reading.read_sign(text) catch _ { return false }

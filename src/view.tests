@@ -170,3 +170,50 @@ test "no keys crash it, and a save holds the sign that's shown" (choices: List<u
   screen = frame_after("{typed}\x1bs", (120, 60)).text()
   expect io.read_text("sign.txt") == sign_on(screen)
 }
+
+type Press = paint | move | block | limit | undo | view | approve | escape | save | quit | shrink
+
+// It begins with a suggestion on offer, and goes by the screen to tell what each key may do.
+test "only a brush, u or a y that could be seen alters the grid, and s saves what's on screen" (
+  presses: List<Press>,
+) {
+  var state = State { document: Document("sign.txt", none) }, size = (120, 60)
+  _ = press(edit state, early_wednesday)
+  for pressed in presses.first_items(12) {
+    screen = press(edit state, "", size).text()
+    (week, file) =
+      (copy state.document.app.sign.week, Fs.files.get("sign.txt").map(bytes => copy bytes))
+    is_asking = screen.contains("The sign isn't saved")
+    is_editing = screen.contains("Arriving") and not is_asking
+
+    if pressed == :shrink {
+      size = if size.0 == 120 { (79, 60) } else { (120, 60) }
+    }
+
+    _ = press(edit state, key_for(pressed), size)
+
+    may_alter =
+      (is_editing and pressed is :paint | :undo) or (pressed == :approve and screen.contains(" → "))
+    expect may_alter or state.document.app.sign.week == week
+
+    if pressed == :save and (is_editing or is_asking) {
+      expect io.read_text("sign.txt") == sign_on(press(edit state, "", (120, 60)).text())
+    } else {
+      expect Fs.files.get("sign.txt") == file
+    }
+  }
+}
+
+table key_for(pressed: Press) -> Str {
+  :paint   => "n"
+  :move    => right
+  :block   => " "
+  :limit   => "t"
+  :undo    => "u"
+  :view    => "v"
+  :approve => "y"
+  :escape  => "\x1b"
+  :save    => "s"
+  :quit    => "q"
+  :shrink  => ""
+}

@@ -49,3 +49,25 @@ test "a block holds where it began and where the cursor is" (start: Minute, move
     expect slots.has(start / 30) and slots.has(cursor.slot())
   }
 }
+
+type Across = Int where -335 <= it <= 335
+type Down = Int where -6 <= it <= 6
+
+test "a block holds just the half hours between its corners" (
+  start: Slot,
+  across: Across,
+  down: Down,
+) {
+  var cursor = Cursor(start * 30), expected = Set<Int>()
+  cursor.begin_block()
+  for _ in 0..across.abs() { cursor.move(:half_hours(across.sign())) }
+  for _ in 0..down.abs() { cursor.move(:days(down.sign())) }
+
+  for day in min(down, 0)..=max(down, 0) {
+    for time in min(across, 0)..=max(across, 0) {
+      expected.add((start + day * 48 + time).floor_mod(336))
+    }
+  }
+
+  expect Set.of(cursor.selection().slots().map(slot => Int(slot))) == expected
+}

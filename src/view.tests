@@ -1,7 +1,8 @@
 // A Session runs the view with no terminal.
 import io
 import system { FakeDisk }
-import ./screens { press, row, sign_on }
+import ./samples { Stroke, painted_with }
+import ./screens { press, row, sign_on, state_with }
 
 with Fs, Disk = FakeDisk.new()
 
@@ -44,6 +45,38 @@ test "a block is painted with the chosen limit" {
   screen = screen_after("tttt{working_hours}p")
   expect screen.contains("FRI {"·".repeat(18)}P2h{"P".repeat(15)}{"·".repeat(12)}")
   expect screen.contains("Sign: 1 line") and screen.contains("2 HR PAID PARKING: MON-FRI, 9AM-6PM")
+}
+
+test "t goes round the limits, which only loading and paid periods take" {
+  presses = each(0..=7)
+  limit = ["", "15 MIN ", "30 MIN ", "1 HR ", "2 HR ", "3 HR ", "4 HR ", ""][presses]
+  expect sign_on(screen_after("{"t".repeat(presses)}n{right}l{right}r{right}p")).lines() == [
+    "NO PARKING: MON, 9AM-9:30AM",
+    "{limit}LOADING ONLY: MON, 9:30AM-10AM",
+    "PERMIT ONLY: MON, 10AM-10:30AM",
+    "{limit}PAID PARKING: MON, 10:30AM-11AM",
+  ]
+}
+
+test "each cell of the grid shows its own half hour" (strokes: List<Stroke>) {
+  week = painted_with(strokes.first_items(3))
+  var state = state_with(week)
+  screen = press(edit state, "").text()
+  for day, name in ["MON", "TUE", "WED", "THU", "FRI", "SAT", "SUN"] {
+    for time, cell in row(screen, name).char_list()[4..4 + 48] {
+      rule = week.rules[day * 48 + time]
+      letter = match rule {
+        :no_parking => 'N'
+        :loading(_) => 'L'
+        :permit => 'R'
+        :paid(_) => 'P'
+        :free => '·'
+      }
+
+      is_limit = rule.limit() != :unlimited and (cell.is_digit() or cell is 'h' | 'm')
+      expect cell == letter or is_limit
+    }
+  }
 }
 
 test "Esc or Space drops a block" {

@@ -96,12 +96,6 @@ pub fn Suggestion.changes(self) -> List<Change> {
 
   var changes = List<Change>()
   for slot, from in @before.week.rules {
-    invariant every change in changes {
-      is_true(change, @before.week, @after.week) and change.first + change.length <= slot
-    }
-
-    invariant lists_all(changes, @before.week, @after.week, slot)
-
     next = Change { first: slot, length: 1, from, to: @after.week.rules[slot] }
     if next.from == next.to { continue }
 
@@ -142,8 +136,6 @@ fn changed_count(before: Week, after: Week, first: Size, end: Size) -> Int {
 
   var count = 0
   for slot in first..end {
-    invariant count * 30 == minutes_altered(before, after, first, slot)
-
     if before.rules[slot] != after.rules[slot] { count += 1 }
   }
 

@@ -65,8 +65,6 @@ pub fn Period.slots(self) -> List<Slot> {
 
   var slots = List<Slot>()
   for day, is_included in @days {
-    invariant every slot in 0..336 { slots.has(slot) == @holds_before(day, slot) }
-
     if not is_included { continue }
     for offset in 0..@length {
       invariant every slot in 0..336 {

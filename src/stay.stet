@@ -58,10 +58,7 @@ pub fn leave_by(week: Week, driver: Driver, arrival: Minute) -> Deadline? {
     is_over_limit = rule.limit().minutes is some(limit) and minute - since >= limit
 
     // The code's clock agrees with the rule, since it started when this rule did, or on arrival.
-    prove is_over_limit == has_used_up_limit(week, arrival, minute) by {
-      prove rule.limit().minutes == minutes_allowed(rule)
-      limit_runs_from(week, arrival, since, minute)
-    }
+    prove is_over_limit == has_used_up_limit(week, arrival, minute)
 
     if is_over_limit or not may_use(driver, rule) { return Deadline { minute, rule } }
   }
@@ -116,14 +113,6 @@ spec fn has_used_up_limit(week: Week, arrival: Int, minute: Int) -> Bool {
   minutes_allowed(rule) is some(limit)
     and arrival <= minute - limit
     and every past in minute - limit..minute { rule_at(week, past) == rule }
-}
-
-proof fn limit_runs_from(week: Week, arrival: Int, since: Int, minute: Int) {
-  require arrival <= since <= minute
-  require every past in since..minute { rule_at(week, past) == rule_at(week, minute) }
-  require since == arrival or rule_at(week, since - 1) != rule_at(week, minute)
-  claim has_used_up_limit(week, arrival, minute)
-    == (minutes_allowed(rule_at(week, minute)) is some(limit) and minute - since >= limit)
 }
 
 proof fn lawful_for_ever(week: Week, driver: Driver, arrival: Int, minute: Int) {

@@ -81,6 +81,24 @@ test "a second file on the command line is refused" {
   expect main() == 2 and Fs.files.is_empty()
 }
 
+// Either suggestion for this sign would save a line.
+const late_friday = "PERMIT ONLY: MON-THU, 9AM-6PM\nPERMIT ONLY: FRI, 9:30AM-6PM\n"
+
+test "a y that's typed ahead doesn't approve a suggestion that was never drawn" {
+  Fs.files["sign.txt"] = copy late_friday.bytes
+  (first, second) = each(("+", "vy"), ("v", "vy"), ("v", "\x1bvy"))
+  Stdin.after(2s, second)
+  Stdin.after(3s, "\x1bsq")
+  expect run_with(first) == 0 and Fs.files["sign.txt"] == late_friday
+}
+
+test "a y approves as soon as the suggestion has been drawn" {
+  Fs.files["sign.txt"] = copy late_friday.bytes
+  Stdin.after(1s + 1ms, "ysq")
+  expect run_with("v") == 0 and Stdout.out.contains("FREE PARKING → PERMIT ONLY")
+  expect Fs.files["sign.txt"] == "PERMIT ONLY: MON-FRI, 9AM-6PM\n"
+}
+
 test "nothing is written unless she saves" {
   Fs.files["sign.txt"] = copy nights.bytes
   expect run_with(each("q", "nqd", "nuq")) == 0 and Fs.files["sign.txt"] == nights

@@ -8,9 +8,24 @@ import ./week { Week }
 
 pub fn state_with(week: Week) -> view.State { view.State { document: Document("sign.txt", week) } }
 
+// She waits for the screen before each `y`, as she has to.
 pub fn press(edit state: view.State, keys: Str, size: (Int, Int) = (80, 24)) -> tui.Frame {
   var session = ui.Session.new(size)
-  session.send_keys(keys, uses_alt: false)
+  session.advance(state.reviewed_at)
+  for index, others in keys.split('y').list() {
+    if index > 0 {
+      _ = render(edit session, edit state)
+      session.advance(1s)
+      session.send_keys("y")
+    }
+
+    session.send_keys(others, uses_alt: false)
+  }
+
+  render(edit session, edit state)
+}
+
+fn render(edit session: ui.Session, edit state: view.State) -> tui.Frame {
   session.render((edit provider) => with ui.View = edit provider { view.show(edit state) })
 }
 

@@ -18,7 +18,12 @@ const status_rows = 1
 const bold = Style { bold: true }
 const dim = Style { dim: true }
 
-pub data State { document: Document, is_confirming_quit: Bool = false }
+pub data State {
+  document: Document,
+  is_confirming_quit: Bool = false,
+  // When `v` was last pressed, by `ui.elapsed`.
+  reviewed_at: Duration = 0s,
+}
 
 table command_for(key: Key) -> Command? {
   :left                    => :move(:half_hours(-1))
@@ -57,7 +62,7 @@ pub fn show(edit state: State) {
   claim before io.save(path, _, _) { path == old state.document.path }
 
   file_status(state.document)
-  body(edit state.document.app)
+  body(edit state.document.app, edit state.reviewed_at)
 
   // During a review, the sign on the screen isn't the one that would be saved.
   if state.document.app.reviewing is none {
@@ -103,13 +108,17 @@ fn quit_dialog(edit state: State) {
   })
 }
 
-fn body(edit app: App) {
+fn body(edit app: App, edit reviewed_at: Duration) {
   ui.with_size((columns, rows) => {
     // She can't approve what she can't see.
     is_hidden = app.reviewing is not none and not review_view.fits(columns, status_rows + rows)
     ui.on_event(event => {
       command = command_in(event) else return false
-      if not (is_hidden and command == :approve) { app.apply(command) }
+      if command == :review { reviewed_at = ui.elapsed() }
+
+      // Keys that arrive together are all handled at one moment, and only then is a frame drawn.
+      was_shown = not is_hidden and ui.elapsed() > reviewed_at
+      if command != :approve or was_shown { app.apply(command) }
       true
     })
 

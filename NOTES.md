@@ -15,13 +15,15 @@
 - Time limits are optional. A paid or a loading period may have one, from 15 minutes to 4 hours, and has none unless the officer picks one.
 - A limit starts when the car arrives or the period begins, whichever is later. It runs on through midnight while the rule stays the same, and starts again when the rule changes, even from 2 hr paid to 1 hr paid.
 - There are four drivers: one who doesn't pay, one who pays, a permit holder and a delivery. Each may use only free time and their own kind of period, so a permit doesn't excuse paying.
+- A leave-by day is the first of that name from the day of arrival on, and "next" means the one a week after that.
 - A small change alters at most an hour of any day, and three hours of the week.
 - Strictest first means no parking, loading, permit, paid, free. Within loading or paid, the shortest limit comes first and no limit comes last. A rule's lines stay together. This goes for the screen, a suggestion and the file.
 - Where a sign has to leave that order, it takes the strictest top rule that costs no line, then the strictest second, and so on. Free time gets a line only where that saves one. On a very ragged grid, these two searches may stop early.
 - A file whose lines are in another order still opens, and its sign is shown in order. It counts as saved, and keeps its own order until `s` is pressed.
 - A curb that's always free has a sign of no lines, which is saved as an empty file.
 - A suggestion may loosen a rule or tighten it. On a sign of more than about ten lines, only the smallest ideas are tried.
-- While a suggestion is shown, only `y`, `v`, Esc, scrolling and Ctrl-C work. It can't be approved in a window smaller than 80 by 18, which might hide its changes.
+- A suggestion moves the start or the end of a period, on one day or on all the days that share it, or repeats a short period on other days, or drops a line, or gives two lines the same hours. Other small changes aren't looked for.
+- While a suggestion is shown, only `y`, `v`, Esc, scrolling and Ctrl-C work. It can't be approved in a window smaller than 80 by 18, which might hide its changes. A `y` that's typed before the suggestion has been drawn is ignored.
 - A file that was edited by hand may use lower case and blank lines. It's refused, with the line's number, if a line can't be read or contradicts one above it.
 - Saving replaces the whole file with the program's own wording, even if something else has changed the file since it was opened.
 - `q` asks first if there are unsaved changes. Ctrl-C or a signal saves nothing, and prints an unsaved sign to standard output.

@@ -42,21 +42,25 @@ To try it, press Space, Right 17 times, Down 4 times and `p`. The sign reads `PA
 Time that no line mentions is free. Hours belong to the day that they start on. `12AM` starts a day, and `MIDNIGHT` ends it. A line that says `(EXCEPT AS ABOVE)` or `ALL OTHER TIMES` gives way to the lines above it. The strictest rule comes first, unless another order saves a line.
 
 ## How sure it is
-**Proved**
-- For any grid, driver and minute of arrival, the leave-by time is the first minute at which staying would break a rule, and if there's none, staying never would. So a driver who obeys it is never in a no-parking period, or in one that's kept for someone else.
-- The grid changes only by painting, undoing or approving. Painting alters just the selected half hours. Approving gives exactly the grid of the suggestion under review, and does nothing if there isn't one.
-- A save writes the current sign's text, and reports success only if the write succeeded.
-- On every sign, a rule comes straight after a milder one only where one of its lines gives way to that rule.
+**Proved,** and where each proof stops
+- For any grid, driver and minute of arrival, the leave-by time is the first minute at which staying would break a rule, and if there's none, staying never would. So a driver who obeys it is never in a no-parking period, or in one that's kept for someone else. The proof has its own list of who may park and how long each limit lasts. The words that show the time are only tested.
+- The grid changes only by painting, undoing or approving. Painting alters just the selected half hours. Approving gives exactly the grid of the suggestion under review, and does nothing if there isn't one. What each key does, which half hours a block selects and which rule a brush paints are only tested.
+- Undo gives back the grid from before the latest change that hasn't been undone, and does nothing if there isn't one.
+- A suggestion's list of changes has every half hour that would change and no other, each with its rule before and after. Putting the list into words on the screen is only tested.
+- The editor starts only if the file on the command line, or sign.txt, was missing or could be read as a sign. A save writes the current sign's text to that file, and counts as saved just if the write succeeded. Nothing else writes a file. That the terminal library hands the editor's state from key to key is only tested.
+- A sign's text is its lines in words, in their order. That the screen draws those lines is only tested.
+- On every sign, a rule comes straight after a milder one only where one of its lines gives way to that rule. The proof has its own list of which rule is the stricter.
 - Putting a sign in order never adds to the lines that the search for a short sign found.
 
 **Checked on every call**
-- Each sign's text is read back, by separate code, and compared with the grid before it's shown or saved. If they ever differed, the key would be undone and an error shown.
-- A suggestion is offered only after its sign has been written and has fewer lines, and its change has been measured as small.
+- Each sign's text is read back and compared with the grid before it's shown or saved. The reading code has its own names for rules and days. If the two ever differed, the key would be undone and an error shown, or the program would stop as it opened the file.
+- A suggestion is offered only after its sign has been written and has fewer lines, and its change has been measured as small. That measure is proved to accept just the changes of at most an hour of any day and three hours of the week.
 
 **Only tested**
 - That the words mean to a person what the reading code takes them to mean.
-- That each kind of driver may use their own kind of period, and that each limit is as long as its name says.
-- Which of two rules is the stricter, and which rules a line gives way to.
+- The leave-by words. Every day and time, and every length of stay, is read back. On drawn grids, each driver's row is read off the screen and compared with the proved time.
+- That approving does what the screen lists, which is read off the smallest window, and that `y` does nothing until the suggestion has been drawn.
 - That a rule's lines stay together, and that a sign leaves the order only to save a line. On grids of up to five rules, signs are compared with every order that would put a stricter rule higher.
-- That signs are short and that suggestions are found. Both are searches, which can miss the best answer.
-- The keys, which half hours a block selects, undo, opening a file, and all that's drawn, including the leave-by wording and a suggestion's list of changes.
+- That signs are short and that suggestions are found. Both are searches, which can miss the best answer. A test puts a small slip in 150 ordinary curbs, and expects a suggestion that wins back any line that it costs.
+- That a failing disk or a power cut leaves the old sign or the new one.
+- The rest of the keys, and of what's drawn.

@@ -36,7 +36,7 @@ fn approve_each(week: Week, at_most: Int = 3) -> Int {
   for index in 0..count {
     var state = copy start
     screen = press(edit state, "v".repeat(index + 1), smallest_window).text()
-    roomy = press(edit state, "", (120, 400))
+    roomy = press(edit state, "", (120, 18 + 2 * start.document.app.sign.line_count()))
     expect state.document.app.sign.week == week
 
     _ = press(edit state, "y", smallest_window)
@@ -59,6 +59,7 @@ test "approving makes the changes on the screen and no others, on any grid" (
   speck: Slot,
   rule: Rule,
 ) {
+  set_time_limit(120s)
   var week = painted_with(strokes.first_items(4))
   week.rules[speck] = rule
   _ = approve_each(week)

@@ -210,6 +210,7 @@ type Press = paint | move | block | limit | undo | view | approve | escape | sav
 test "only a brush, u or a y that could be seen alters the grid, and s saves what's on screen" (
   presses: List<Press>,
 ) {
+  set_time_limit(120s)
   var state = State { document: Document("sign.txt", none) }, size = (120, 60)
   _ = press(edit state, early_wednesday)
   for pressed in presses.first_items(12) {

@@ -19,3 +19,13 @@ test "whatever fails, the file has the old sign or the new one, and the new one 
   expect text == after or (text == before and not is_saved)
   expect document.has_unsaved_changes() == not is_saved
 }
+
+test "a file that has stopped being a sign since it was opened is left alone" {
+  if each(true, false) { io.save("sign.txt", before) }
+  var document = Document.open("sign.txt")
+  document.app.apply(:paint(:no_parking))
+  io.save("sign.txt", "buy milk\n")
+
+  expect not document.save() and document.has_unsaved_changes()
+  expect io.read_text("sign.txt") == "buy milk\n"
+}

@@ -19,21 +19,29 @@ pub fn Document.new(path: Path, saved: Week?) -> Document {
 }
 
 pub fn Document.open(path: Path) -> Document {
+  claim never uses files except [sign_in]
+  claim if succeeds { result.path == path and not result.has_unsaved_changes() }
+  claim if succeeds {
+    any sign_in(from) returned week { from == path and result.saved == week }
+  }
+
+  Document(path, sign_in(path))
+}
+
+// Returns the grid that the file holds, or none if it's missing. It fails for any other file.
+fn sign_in(path: Path) -> Week? {
   claim never uses files except [files.read]
   claim before io.read_text(from, _) { from == path }
-  claim if succeeds { result.path == path and not result.has_unsaved_changes() }
-
-  // There's a Document only for a file that's missing, or that reads as the grid it starts with.
   claim if succeeds {
-    if result.saved is some(week) {
+    if result is some(week) {
       any io.read_text(_, _) returned text { reading.read_sign(without_mark(text)) == week }
     } else {
       io.read_text failed io.Error { reason: :missing, .. }
     }
   }
 
-  text = io.read_text(path) catch io.Error { reason: :missing, .. } { return Document(path, none) }
-  Document(path, reading.read_sign(without_mark(text)))
+  text = io.read_text(path) catch io.Error { reason: :missing, .. } { return none }
+  reading.read_sign(without_mark(text))
 }
 
 // Some editors begin a file with a byte-order mark.
@@ -46,6 +54,9 @@ pub fn Document.save(edit self) -> Bool {
   claim before io.save(path, contents, is_durable) {
     path == (old self).path and contents == (old self).app.sign.text.bytes and is_durable
   }
+
+  // It replaces only a sign, whatever has happened to the file since it was opened.
+  claim before io.save(path, _, _) { last sign_in(path) returned _ }
 
   // It always tries, and counts the sign as saved just if that worked.
   claim io.save.calls.size == 1 and result == (io.save returned _)

@@ -47,7 +47,7 @@ Time that no line mentions is free. Hours belong to the day that they start on. 
 - The grid changes only by painting, undoing or approving. Painting alters just the selected half hours. Approving gives exactly the grid of the suggestion under review, and does nothing if there isn't one. What each key does, which half hours a block selects and which rule a brush paints are only tested.
 - Undo gives back the grid from before the latest change that hasn't been undone, and does nothing if there isn't one.
 - A suggestion's list of changes has every half hour that would change and no other, each with its rule before and after. Putting the list into words on the screen is only tested.
-- The editor starts only if the file on the command line, or sign.txt, was missing or could be read as a sign. A save writes the current sign's text to that file, and counts as saved just if the write succeeded. Nothing else writes a file. That the terminal library hands the editor's state from key to key is only tested.
+- The editor starts only if the file on the command line, or sign.txt, was missing or could be read as a sign. A save reads that file again, and writes the current sign's text to it just if it's still missing or a sign. Another program could change it in the instant between the two. It counts as saved just if the write succeeded. Nothing else writes a file. That the terminal library hands the editor's state from key to key is only tested.
 - A sign's text is its lines in words, in their order. That the screen draws those lines is only tested.
 - On every sign, a rule comes straight after a milder one only where one of its lines gives way to that rule. The proof has its own list of which rule is the stricter.
 - Putting a sign in order never adds to the lines that the search for a short sign found.

@@ -58,14 +58,22 @@ pub fn Document.save(edit self) -> Bool {
   // It replaces only a sign, whatever has happened to the file since it was opened.
   claim before io.save(path, _, _) { last sign_in(path) returned _ }
 
-  // It always tries, and counts the sign as saved just if that worked.
-  claim io.save.calls.size == 1 and result == (io.save returned _)
+  // It always tries to replace a sign, and counts it as saved just if that worked.
+  claim sign_in.calls.size == 1 and if sign_in returned _ { io.save.calls.size == 1 }
+  claim result == (io.save returned _)
   claim if result { @saved == @app.sign.week } else { @saved == old @saved }
   claim @app.sign == old @app.sign
-  claim never uses files except [io.save]
+  claim never uses files except [sign_in, io.save]
 
-  io.save(@path, @app.sign.text) catch e {
-    @save_error = "{e.unquoted()}"
+  {
+    _ = sign_in(@path)
+    io.save(@path, @app.sign.text)
+  } catch e {
+    @save_error = match e {
+      io.Error(reason) => "{reason.unquoted()}"
+      reading.Unreadable(_) => "{@path.display()} now holds something that isn't a sign"
+    }
+
     return false
   }
 

@@ -1,6 +1,7 @@
 // These tests run the real main on a fake terminal. Time is simulated, so waiting takes no time.
 import sockets { FakeSignals }
 import system { FakeDisk, FakeEnv, FakeLog, FakeStdin, FakeStdout }
+import tasks
 import unix { FakeTerminal }
 
 with Env = FakeEnv.new(),
@@ -113,6 +114,25 @@ test "a file that isn't a sign is left alone" {
 test "a file that isn't text is left alone" {
   Fs.files["sign.txt"] = [0xff]
   expect run_with("nsq") == 1 and Fs.files["sign.txt"] == [0xff]
+}
+
+test "a file that stops being a sign is left alone, and she can save once it's out of the way" {
+  run_as_written()
+  other = each(copy "buy milk".bytes, [0xff])
+  Stdin.after(2s, each("ns", "nqs"))
+  Stdin.after(4s, "sq")
+  (exit_code, _) = tasks.all(
+    () => main(),
+    () => {
+      _ = tasks.sleep(1s)
+      Fs.files["sign.txt"] = other
+      _ = tasks.sleep(2s)
+      expect Fs.files["sign.txt"] == other and Stdout.out.contains("NOT SAVED: sign.txt")
+      _ = Fs.files.swap_remove("sign.txt")
+    },
+  )
+
+  expect exit_code == 0 and Fs.files["sign.txt"] == "NO PARKING: MON, 9AM-9:30AM\n"
 }
 
 test "a failed save doesn't quit, and Ctrl-C prints the sign that would be lost" {

@@ -141,3 +141,15 @@ test "a failed save doesn't quit, and Ctrl-C prints the sign that would be lost"
   expect run_with("nqs") == 130
   expect Stdout.out.contains("NOT SAVED") and Stdout.out.ends_with("NO PARKING: MON, 9AM-9:30AM\n")
 }
+
+// The file's own sync works, and it takes its place, but the folder's sync then fails.
+test "after a save that failed late, undoing doesn't pass for saved" {
+  Fs.files["sign.txt"] = copy nights.bytes
+  Fs.syncs_before_failure = 1
+  Stdin.after(2s, "uq")
+  Stdin.after(3s, "\x03")
+  exit_code = run_with("ns")
+  expect Fs.files["sign.txt"] == "NO PARKING: MON, 9AM-9:30AM\n{nights}"
+  expect Stdout.out.contains("The sign isn't saved")
+  expect exit_code == 130 and Stdout.out.ends_with(nights)
+}

@@ -29,3 +29,14 @@ test "a file that has stopped being a sign since it was opened is left alone" {
   expect not document.save() and document.has_unsaved_changes()
   expect io.read_text("sign.txt") == "buy milk\n"
 }
+
+test "whatever fails, she can quit unasked only if the file holds her sign" {
+  io.save("sign.txt", before)
+  var document = Document.open("sign.txt")
+  if each(true, false) { document.app.apply(:paint(:no_parking)) }
+  simulate(() => { _ = document.save() })
+  if each(true, false) { document.app.apply(:undo) }
+  if each(true, false) { Disk.restart(Sim.below(9)) }
+
+  expect document.has_unsaved_changes() or io.read_text("sign.txt") == document.app.sign.text
+}

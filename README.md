@@ -62,5 +62,5 @@ Time that no line mentions is free. Hours belong to the day that they start on. 
 - That approving does what the screen lists, which is read off the smallest window, and that `y` does nothing until the suggestion has been drawn.
 - That a rule's lines stay together, and that a sign leaves the order only to save a line. On grids of up to five rules, signs are compared with every order that would put a stricter rule higher.
 - That signs are short and that suggestions are found. Both are searches, which can miss the best answer. A test puts a small slip in 150 ordinary curbs, and expects a suggestion that wins back any line that it costs.
-- That a failing disk or a power cut leaves the old sign or the new one.
+- That a failing disk or a power cut leaves the old sign or the new one, and that `q` then asks first unless the file holds her sign.
 - The rest of the keys, and of what's drawn.

@@ -7,7 +7,7 @@ import ./week { Week }
 pub type Document {
   pub app: App,
   pub readonly path: Path,
-  // The grid that the file holds, or none if there's no file yet.
+  // The grid that was opened or last saved, or none if there's no file yet.
   pub readonly saved: Week?,
   // Why the last save failed, if it did.
   pub readonly save_error: Text? = none,
@@ -47,7 +47,10 @@ fn sign_in(path: Path) -> Week? {
 // Some editors begin a file with a byte-order mark.
 fn without_mark(text: Str) -> Str { text.trim_prefix("\u{feff}") }
 
-pub fn Document.has_unsaved_changes(self) -> Bool { @app.sign.week != (@saved else Week {}) }
+// A save may fail after it has replaced the file, so until one works, the file's grid isn't known.
+pub fn Document.has_unsaved_changes(self) -> Bool {
+  @save_error is not none or @app.sign.week != (@saved else Week {})
+}
 
 // Returns whether it was saved.
 pub fn Document.save(edit self) -> Bool {
@@ -60,7 +63,7 @@ pub fn Document.save(edit self) -> Bool {
 
   // It always tries to replace a sign, and counts it as saved just if that worked.
   claim sign_in.calls.size == 1 and if sign_in returned _ { io.save.calls.size == 1 }
-  claim result == (io.save returned _)
+  claim result == (io.save returned _) and result == not @has_unsaved_changes()
   claim if result { @saved == @app.sign.week } else { @saved == old @saved }
   claim @app.sign == old @app.sign
   claim never uses files except [sign_in, io.save]

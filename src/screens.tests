@@ -25,7 +25,7 @@ pub fn press(edit state: view.State, keys: Str, size: (Int, Int) = (80, 24)) -> 
   render(edit session, edit state)
 }
 
-fn render(edit session: ui.Session, edit state: view.State) -> tui.Frame {
+pub fn render(edit session: ui.Session, edit state: view.State) -> tui.Frame {
   session.render((edit provider) => with ui.View = edit provider { view.show(edit state) })
 }
 

@@ -2,7 +2,7 @@
 import io
 import system { FakeDisk }
 import ./samples { Stroke, painted_with }
-import ./screens { press, row, sign_on, state_with }
+import ./screens { press, render, row, sign_on, state_with }
 
 with Fs, Disk = FakeDisk.new()
 
@@ -142,6 +142,16 @@ test "only y approves, and u takes it back" {
 test "a change can't be approved in a window that's too small to show it" {
   size = each((79, 24), (80, 17))
   expect frame_after("{early_wednesday}vy", size).text().contains("Enlarge the window")
+}
+
+test "a y that comes as the window grows doesn't approve what it was hiding" {
+  var state = State { document: Document("sign.txt", none) }
+  expect press(edit state, "{early_wednesday}v", (79, 24)).text().contains("Enlarge the window")
+
+  var session = ui.Session.new((80, 24))
+  session.advance(1s)
+  session.send_keys("y")
+  expect render(edit session, edit state).text().contains("Suggestion 1 of 2")
 }
 
 test "the longest list of changes fits in the smallest window" {

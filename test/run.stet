@@ -42,6 +42,11 @@ fn main() {
   io.save("sign.txt", ragged_sign())
   run([("", "Tip:"), ("v", "Suggestion 1 of"), ("y", "(unsaved changes)"), ("s", "(saved)")])
   run([("", "(saved)")])
+
+  // Painting is slow on this sign, so the y is typed long before the suggestion is drawn.
+  saved = io.read_text("sign.txt")
+  run([("", "Tip:"), ("fufufuv", ""), ("y", "Suggestion 1 of"), ("\x1bs", "Arriving")])
+  if io.read_text("sign.txt") != saved { panic("a y that was typed ahead changed the rules") }
 }
 
 // Starts the program, types each step's keys and waits for its text, and then quits.
@@ -59,6 +64,7 @@ fn run(steps: [(Str, Str)]) {
   terminal = Exec.stream(child, :input) else panic("it has no terminal")
   var screen = tui.Pane.new(80, 24, 0)
   for (keys, expected) in steps {
+    _ = tasks.sleep(50ms)  // as a person does
     terminal.add(keys.bytes)
     wait_for(terminal, edit screen, expected)
   }

@@ -1,11 +1,12 @@
 // These go by the screen alone: what she reads there has to be what `y` then does.
 import system { FakeDisk }
+import extra/term_ui as ui
 import ./reading
 import ./samples {
-  Stroke, half_hours, hours, mon, noise, ordinary_curb, painted_with, sat, sun, week_of,
+  Stroke, fri, half_hours, hours, mon, noise, ordinary_curb, painted_with, sat, sun, thu, week_of,
   with_a_slip,
 }
-import ./screens { press, row, sign_on, state_with }
+import ./screens { press, render, row, sign_on, state_with, wait }
 import ./week { Rule, Slot, Week, all_rules }
 
 with Fs, Disk = FakeDisk.new()
@@ -93,4 +94,48 @@ test "six changes are all on the screen, above a sign that has no room" {
   var state = state_with(week_of(blocks))
   expect press(edit state, "v", smallest_window).text().count(" → ") == 6
   expect approve_each(week_of(blocks)) == 1
+}
+
+table Burst       | keys: Str {
+  view            | "v"
+  approve         | "y"
+  view_and_accept | "vy"
+  approve_twice   | "yy"
+  escape          | "\x1b"
+  view_again      | "\x1bv"
+  scroll          | "\x1b[6~"
+  unused_key      | "x"
+}
+
+// Unless she waits, her keys are already there when the program has finished with the last ones.
+data Turn { waits: Bool, resizes: Bool, burst: Burst }
+
+const late_friday =
+  week_of([hours(:permit, mon, thu, 9, 18), half_hours(:permit, fri, fri, 19, 36)])
+
+test "y approves just if she has waited with that suggestion on the screen" (turns: List<Turn>) {
+  var state = state_with(late_friday), session = ui.Session.new((80, 24))
+  var columns = 80, has_seen = false
+  session.send_keys("v")
+  _ = render(edit session, edit state)
+
+  for turn in turns.first_items(8) {
+    if turn.waits {
+      has_seen = wait(edit session, edit state).text().contains(" → ")
+    }
+
+    session.advance(1s)
+    if turn.resizes {
+      (columns, has_seen) = (if columns == 80 { 79 } else { 80 }, false)
+      session.resize((columns, 24))
+    }
+
+    session.send_keys(turn.burst.keys, uses_alt: false)
+    _ = render(edit session, edit state)
+
+    is_approved = state.document.app.sign.week != late_friday
+    expect is_approved == (has_seen and turn.burst is :approve | :approve_twice)
+    if is_approved { return }
+    if turn.burst is not (:scroll | :unused_key) { has_seen = false }
+  }
 }

@@ -29,6 +29,14 @@ pub fn render(edit session: ui.Session, edit state: view.State) -> tui.Frame {
   session.render((edit provider) => with ui.View = edit provider { view.show(edit state) })
 }
 
+// She types nothing until the program has drawn the screen, and has nothing left to do.
+pub fn wait(edit session: ui.Session, edit state: view.State) -> tui.Frame {
+  loop {
+    frame = render(edit session, edit state)
+    session.advance(session.next_timeout() else return frame)
+  }
+}
+
 // Returns the row that begins with these words, with single spaces.
 pub fn row(screen: Str, start: Str) -> Text {
   line =

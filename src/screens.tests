@@ -3,6 +3,7 @@
 import extra/term_ui as ui
 import extra/tui
 import ./document { Document }
+import ./sighting
 import ./view
 import ./week { Week }
 
@@ -11,10 +12,10 @@ pub fn state_with(week: Week) -> view.State { view.State { document: Document("s
 // She waits for the screen before each `y`, as she has to.
 pub fn press(edit state: view.State, keys: Str, size: (Int, Int) = (80, 24)) -> tui.Frame {
   var session = ui.Session.new(size)
-  session.advance(state.reviewed_at)
+  state.sighting = sighting.unseen  // A new session has a new clock.
   for index, others in keys.split('y').list() {
     if index > 0 {
-      _ = render(edit session, edit state)
+      _ = wait(edit session, edit state)
       session.advance(1s)
       session.send_keys("y")
     }

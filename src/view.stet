@@ -6,6 +6,7 @@ import ./app { App, Brush, Command }
 import ./document { Document }
 import ./grid_view
 import ./review_view
+import ./sighting { Sighting, unseen }
 import ./sign { Sign }
 import ./slot_set { SlotSet }
 import ./stay_view
@@ -18,12 +19,7 @@ const status_rows = 1
 const bold = Style { bold: true }
 const dim = Style { dim: true }
 
-pub data State {
-  document: Document,
-  is_confirming_quit: Bool = false,
-  // When `v` was last pressed, by `ui.elapsed`.
-  reviewed_at: Duration = 0s,
-}
+pub data State { document: Document, is_confirming_quit: Bool = false, sighting: Sighting = unseen }
 
 table command_for(key: Key) -> Command? {
   :left                    => :move(:half_hours(-1))
@@ -62,7 +58,7 @@ pub fn show(edit state: State) {
   claim before io.save(path, _, _) { path == old state.document.path }
 
   file_status(state.document)
-  body(edit state.document.app, edit state.reviewed_at)
+  body(edit state.document.app, edit state.sighting)
 
   // During a review, the sign on the screen isn't the one that would be saved.
   if state.document.app.reviewing is none {
@@ -108,17 +104,16 @@ fn quit_dialog(edit state: State) {
   })
 }
 
-fn body(edit app: App, edit reviewed_at: Duration) {
+fn body(edit app: App, edit sighting: Sighting) {
   ui.with_size((columns, rows) => {
     // She can't approve what she can't see.
     is_hidden = app.reviewing is not none and not review_view.fits(columns, status_rows + rows)
+    sighting.watch(is_on_screen: app.reviewing is not none and not is_hidden)
     ui.on_event(event => {
+      was_seen = sighting.note_key()
       command = command_in(event) else return false
-      if command == :review { reviewed_at = ui.elapsed() }
-
-      // Keys that arrive together are all handled at one moment, and only then is a frame drawn.
-      was_shown = not is_hidden and ui.elapsed() > reviewed_at
-      if command != :approve or was_shown { app.apply(command) }
+      if command == :review { sighting.start_again() }
+      if command != :approve or was_seen { app.apply(command) }
       true
     })
 

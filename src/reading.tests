@@ -108,3 +108,8 @@ test "NEXT is only for a period that comes round to its own day, and lasts under
   expect problem_in("NO PARKING: MON 6PM TO NEXT MON 3PM") is none
   expect problem_in("NO PARKING: MON 6PM TO NEXT {each("MON 7PM", "TUE 3PM")}") == :bad_times
 }
+
+test "an end that comes before its start isn't taken to mean next week" {
+  when = each("MON 10PM TO MON 12AM", "FRI 10PM TO FRI 6AM", "MON 6PM TO NEXT SUN 7PM")
+  expect problem_in("NO PARKING: {when}") == :bad_times
+}

@@ -1,4 +1,5 @@
 import ./samples { fri, half_hours, hours, mon, sat, sun, thu, tue, wed, week_of }
+import ./screens { time_named }
 import ./statement { Period, days_where, stretch }
 import ./wording
 
@@ -112,4 +113,25 @@ test "NEXT is only for a period that comes round to its own day, and lasts under
 test "an end that comes before its start isn't taken to mean next week" {
   when = each("MON 10PM TO MON 12AM", "FRI 10PM TO FRI 6AM", "MON 6PM TO NEXT SUN 7PM")
   expect problem_in("NO PARKING: {when}") == :bad_times
+}
+
+// As in a leave-by time, a day is the first of its name from the start's day on, and NEXT is the
+// one a week after that.
+test "a period with two ends is read as just the time between them, or else refused" {
+  days = ["MON", "TUE", "WED", "THU", "FRI", "SAT", "SUN"]
+  times = ["12AM", "12:30AM", "NOON", "6PM", "11:30PM", "MIDNIGHT"]
+  (first_day, days_later) = (each(0..7), each(0..14))
+  last_day = "{if days_later >= 7 { "NEXT " } else { "" }}{days[(first_day + days_later) % 7]}"
+  for from in times {
+    for to in times {
+      start = first_day * 48 + time_named(from) / 30
+      end = (first_day + days_later) * 48 + time_named(to) / 30
+      line = "NO PARKING: {days[first_day]} {from} TO {last_day} {to}"
+      if start < end < start + 336 {
+        expect read_sign(line) == week_of([half_hours(:no_parking, mon, mon, start, end)])
+      } else {
+        expect problem_in(line) == :bad_times
+      }
+    }
+  }
 }

@@ -8,7 +8,7 @@ import ./week {
 pub table Problem | message: LogLine {
   bad_rule        | "expected a rule and a colon, such as NO PARKING:"
   bad_days        | "expected days, such as MON-FRI"
-  bad_times       | "expected times on the hour or half hour, such as 9AM-5:30PM"
+  bad_times       | "expected a start and a later end, on the hour or half hour, such as 9AM-5:30PM"
   contradiction   | "it contradicts a line above it"
 }
 
@@ -72,14 +72,15 @@ fn read_period(text: Str) -> List<Slot> {
   if text is "AT ALL TIMES" | "ALL OTHER TIMES" { return slots_between(0, slots_per_week) }
 
   if text.cut_text(" TO ") is (from, some(to)) {
-    (start, end) = (read_day_and_time(from), read_day_and_time(to.trim_prefix("NEXT ")))
-    length = wrap_slot(end - start)
-    if length == 0 { fail Problem.bad_times }  // It could mean no time, or the whole week.
-    if to.starts_with("NEXT ") and length <= slots_per_week - slots_per_day {
-      fail Problem.bad_times
-    }
+    (first_day, start) = read_day_and_time(from)
+    (last_day, time) = read_day_and_time(to.trim_prefix("NEXT "))
+    days_later = (last_day - first_day).floor_mod(days_per_week)
+    end = days_later * slots_per_day
+      + time
+      + if to.starts_with("NEXT ") { slots_per_week } else { 0 }
+    if not start < end < start + slots_per_week { fail Problem.bad_times }
 
-    return slots_between(start, start + length)
+    return slots_between(first_day * slots_per_day + start, first_day * slots_per_day + end)
   }
 
   (days, some(hours)) = text.cut_last(',') else fail Problem.bad_days
@@ -92,10 +93,10 @@ fn slots_between(start: Int, end: Int) -> List<Slot> {
   List.filled_by(end - start, offset => wrap_slot(start + offset))
 }
 
-// Reads "FRI 6PM" as half hours since the start of Monday.
-fn read_day_and_time(text: Str) -> Int {
+// Reads "FRI 6PM" as a day, and the half hours since its start.
+fn read_day_and_time(text: Str) -> (Day, Int) {
   (day, some(time)) = text.cut(' ') else fail Problem.bad_times
-  read_day(day) * slots_per_day + read_time(time)
+  (read_day(day), read_time(time))
 }
 
 // Returns the start and the end, in half hours since the start of the day that's named.

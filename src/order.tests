@@ -1,7 +1,8 @@
 // These judge a sign by its text, and by trying other orders one by one.
+import random
 import ./cover { cover }
 import ./reading
-import ./samples { Stroke, noise, ordinary_curb, painted_with }
+import ./samples { Block, Stroke, half_hours, noise, ordinary_curb, painted_with, week_of }
 import ./sign { Sign }
 import ./slot_set { SlotSet }
 import ./week { all_rules }
@@ -91,11 +92,14 @@ fn expect_in_order(sign: Sign) {
   expect rules == strict or sign.line_count() < lines_in(strict, sign)
 }
 
-// Any order that has a stricter rule higher up takes more lines, and so does dropping free time.
+// No order takes fewer lines. Any that has a stricter rule higher up takes more, and so does
+// dropping free time.
 fn expect_best_order(sign: Sign) {
   expect_in_order(sign)
 
   rules = rules_on(sign)
+  for order in orders_of(rules) { expect lines_in(order, sign) >= sign.line_count() }
+
   var rivals = orders_of(rules).filter(order => positions(order) < positions(rules))
   if rules.has(:free) {
     rivals.append(orders_of(rules.filter(rule => rule != :free)))
@@ -112,6 +116,35 @@ test "on any grid of a few periods, no rule stands below a milder one without ne
   strokes: List<Stroke>,
 ) {
   expect_best_order(Sign(painted_with(strokes.first_items(5))))
+}
+
+// Blocks that cut into each other, on a curb that has no free time, leave the most to the order.
+fn crowded_blocks(seed: u64, rule_count: Int) -> List<Block> {
+  spans = [(0, 4), (0, 5), (0, 6), (5, 6), (5, 5), (2, 2)]
+  var generator = random.new(seed), rules = all_rules.filter(rule => rule != :free)
+  generator.shuffle(edit rules)
+
+  var blocks: List<Block> = [half_hours(rules[0], 0, 6, 0, 48)]
+  for index in 1..9 {
+    rule = rules[index % rule_count]
+    (first, last) = spans[generator.below(spans.size)]
+    from = 16 + generator.below(16)
+    blocks.push(half_hours(rule, first, last, from, from + 2 + generator.below(16)))
+  }
+
+  blocks
+}
+
+// The blocks themselves are a sign, with the last on top, so this needs no search to judge by.
+test "a sign has no more lines than the blocks that were painted" {
+  for seed in 0..u64(500) {
+    blocks = crowded_blocks(seed, rule_count: 9)
+    expect Sign(week_of(blocks)).line_count() <= blocks.size
+  }
+}
+
+test "on a crowded curb, no order is shorter, and none that's as short is stricter" (seed: u64) {
+  expect_best_order(Sign(week_of(crowded_blocks(seed, rule_count: 4))))
 }
 
 test "any painted grid leaves the order only to save a line" (strokes: List<Stroke>) {

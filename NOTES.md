@@ -1,5 +1,14 @@
 # Notes
 
+## Open questions
+- **Should a sign always take its shortest order, even if that puts NO PARKING low?** Today it takes the shortest that a quick search finds. About 1 ordinary curb in 400, and 1 in 25 with nine blocks, has an order that's shorter still, and most of those get a tip that alters a rule for a line that the order alone would save. Rule 8 is kept only against the quick search. The alternative is to try every order, but that changes a curb for which you asked for six lines and a tip (2 hr paid MON-FRI NOON-3:30PM, permit DAILY 6PM-6AM and so on). It would get no tip, and these five lines:
+
+      LOADING ONLY: MON-FRI, 9AM-NOON
+      2 HR PAID PARKING: MON-FRI EXCEPT TUE, NOON-3:30PM
+      2 HR PAID PARKING: TUE, 2PM-3:30PM
+      NO PARKING: MON-FRI, 7AM-6:30PM (EXCEPT AS ABOVE)
+      PERMIT ONLY: DAILY, 6PM-6AM NEXT DAY (EXCEPT AS ABOVE)
+
 ## Rules that must always hold
 1. Reading my sign back gives exactly my grid, even where a period crosses midnight or the end of the week.
 2. A driver who leaves by the time shown never breaks a rule, including one that starts after they arrive.

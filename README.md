@@ -39,7 +39,7 @@ Tip: changing SAT, 9AM-9:30AM saves 1 line. v to view
 To try it, press Space, Right 17 times, Down 4 times and `p`. The sign reads `PAID PARKING: MON-FRI, 9AM-6PM`.
 
 ## Reading a sign
-Time that no line mentions is free. Hours belong to the day that they start on. `12AM` starts a day, and `MIDNIGHT` ends it. A line that says `(EXCEPT AS ABOVE)` or `ALL OTHER TIMES` gives way to the lines above it. The strictest rule comes first, unless another order saves a line.
+Time that no line mentions is free. Hours belong to the day that they start on. `12AM` starts a day, and `MIDNIGHT` ends it. A line that says `(EXCEPT AS ABOVE)` or `ALL OTHER TIMES` gives way to the lines above it. The strictest rule comes first, unless the program finds another order that saves a line.
 
 ## How sure it is
 **Proved,** and where each proof stops
@@ -50,7 +50,7 @@ Time that no line mentions is free. Hours belong to the day that they start on. 
 - The editor starts only if the file on the command line, or sign.txt, was missing or could be read as a sign. A save reads that file again, and writes the current sign's text to it just if it's still missing or a sign. Another program could change it in the instant between the two. It counts as saved just if the write succeeded. Nothing else writes a file. That the terminal library hands the editor's state from key to key is only tested.
 - A sign's text is its lines in words, in their order. That the screen draws those lines is only tested.
 - On every sign, a rule comes straight after a milder one only where one of its lines gives way to that rule. The proof has its own list of which rule is the stricter.
-- Putting a sign in order never adds to the lines that the search for a short sign found.
+- Putting a sign in order never adds to the lines that the search for a short sign found. An order that it didn't find may be shorter.
 
 **Checked on every call**
 - Each sign's text is read back and compared with the grid before it's shown or saved. The reading code has its own names for rules and days. If the two ever differed, the key would be undone and an error shown, or the program would stop as it opened the file.

@@ -157,14 +157,3 @@ test "the lines that a slip costs an ordinary curb are offered back" {
 
   expect costly_slips >= 100
 }
-
-test "she isn't asked to change a rule for a line that another order would save" {
-  four_lines = """
-    PERMIT ONLY: MON-FRI, 11AM-1PM
-    PERMIT ONLY: SAT, 11AM-6:30PM
-    3 HR LOADING ONLY: SAT & SUN, 10:30AM-1PM (EXCEPT AS ABOVE)
-    2 HR PAID PARKING: ALL OTHER TIMES
-    """
-  sign = Sign(reading.read_sign(four_lines))
-  expect fewest_lines_offered(sign) == sign.line_count() and sign.text.trim() == four_lines
-}

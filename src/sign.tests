@@ -176,3 +176,12 @@ test "a rule painted over another takes a line each" (
   strokes = [Stroke { rule: :permit, period: under }, Stroke { rule: paid, period: over }]
   expect Sign(painted_with(strokes)).line_count() <= 2
 }
+
+test "a gap that no line runs over gets no line of its own" {
+  needed = """
+    NO PARKING: MON-SAT, 6PM-8:30PM
+    FREE PARKING: MON-THU, 7:30AM-9:30AM
+    PERMIT ONLY: THU 4AM TO WED 4:30PM (EXCEPT AS ABOVE)
+    """
+  expect Sign(reading.read_sign(needed)).text.trim() == needed
+}

@@ -2,7 +2,7 @@ import ./samples {
   Block, Stroke, fri, half_hours, hours, mon, noise, painted_with, sat, sun, thu, tue, wed, week_of,
 }
 import ./slot_set { SlotSet }
-import ./week { Rule, all_rules }
+import ./week { Rule, Slot, all_rules }
 
 const paid = Rule.paid(:unlimited)
 
@@ -147,6 +147,12 @@ fn expect_exact(week: Week) {
   expect reading.read_sign(sign.text) == week
   expect sign.text.lines().size == sign.line_count()
 
+  // No line could be left out.
+  lines = sign.text.lines()
+  for index, _ in lines {
+    expect not reads_as((lines[..index] + lines[index + 1..]).join("\n"), week)
+  }
+
   // It's never longer than a plain list of the periods.
   plain = all_rules
     .filter(rule => rule != :free)
@@ -155,6 +161,25 @@ fn expect_exact(week: Week) {
 }
 
 test "any painted grid reads back" (strokes: List<Stroke>) { expect_exact(painted_with(strokes)) }
+
+// Holes in a block are worth stating, and a gap of the same length between two blocks isn't.
+test "a grid with holes and gaps reads back, and needs every line" (
+  holes: [Slot; 4],
+  is_an_hour: Bool,
+) {
+  length = if is_an_hour { 2 } else { 1 }
+  var blocks: List<Block> = [
+    hours(paid, mon, sat, 6, 22),
+    half_hours(:permit, sun, sun, 10, 20),
+    half_hours(:no_parking, sun, sun, 20 + length, 30),
+  ]
+
+  for hole in holes {
+    blocks.push(half_hours(:free, mon, mon, hole, hole + length))
+  }
+
+  expect_exact(week_of(blocks))
+}
 
 test "a grid of noise reads back" {
   few = [Rule.free, Rule.no_parking, paid, paid, paid, paid, paid, paid]

@@ -61,6 +61,7 @@ Time that no line mentions is free. Hours belong to the day that they start on. 
 - The leave-by words. Every day and time, and every length of stay, is read back. On drawn grids, each driver's row is read off the screen and compared with the proved time.
 - That approving does what the screen lists, which is read off the smallest window, and that `y` does nothing until the suggestion has been drawn, even if it was typed during a slow key. The program can't tell when a remote terminal shows what it drew.
 - That a rule's lines stay together, and that a sign leaves the order only to save a line. On grids of up to five rules, signs are compared with every order that would put a stricter rule higher.
+- That no line of a sign could be left out.
 - That signs are short and that suggestions are found. Both are searches, which can miss the best answer. A test puts a small slip in 150 ordinary curbs, and expects a suggestion that wins back any line that it costs.
 - That a failing disk or a power cut leaves the old sign or the new one, and that `q` then asks first unless the file holds her sign.
 - The rest of the keys, and of what's drawn.

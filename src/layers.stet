@@ -55,8 +55,33 @@ pub fn Draft.in_order(self) -> List<Statement> {
   claim result.size <= @line_count()
   claim order.has_no_misplaced_rule(result, @week)
 
+  lines = without_idle_free_lines(@stricter_stack() else copy @lines, @week)
+
   // Lifting moves nothing unless the grid was too ragged for the search.
-  order.lift_misplaced(@stricter_stack() else copy @lines, @week)
+  order.lift_misplaced(lines, @week)
+}
+
+// A free layer has every gap of some lengths, but only those that a line runs over need stating.
+fn without_idle_free_lines(take lines: List<Statement>, week: Week) -> List<Statement> {
+  claim result.size <= (old lines).size
+
+  for index in reverse 0..lines.size {
+    if lines[index].rule == :free and week_under(lines[..index] + lines[index + 1..]) == week {
+      _ = lines.remove(index)
+    }
+  }
+
+  lines
+}
+
+// The grid that these lines describe, where a higher one wins.
+pub fn week_under(lines: [Statement]) -> Week {
+  var painted = Week {}
+  for line in reverse lines {
+    SlotSet.of_period(line.period).each(slot => painted.rules[slot] = line.rule)
+  }
+
+  painted
 }
 
 // It's none if the draft is already strictest first, or if the search gives up.

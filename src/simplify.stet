@@ -1,7 +1,6 @@
 // Finds small changes to the grid that would save a line. It only proposes them.
-import ./layers { Draft }
+import ./layers { Draft, week_under }
 import ./sign { Sign }
-import ./slot_set { SlotSet }
 import ./statement { Length, Period, Statement, TimeOfDay, days_where }
 import ./week { Rule, Slot, Week, slots_per_day, slots_per_week, wrap_slot }
 
@@ -264,14 +263,4 @@ fn shared_hours(a: Period, b: Period) -> List<Period> {
   }
 
   periods
-}
-
-// The grid that these lines describe, where a higher one wins.
-fn week_under(lines: [Statement]) -> Week {
-  var painted = Week {}
-  for line in reverse lines {
-    SlotSet.of_period(line.period).each(slot => painted.rules[slot] = line.rule)
-  }
-
-  painted
 }

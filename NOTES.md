@@ -9,7 +9,7 @@
       NO PARKING: MON-FRI, 7AM-6:30PM (EXCEPT AS ABOVE)
       PERMIT ONLY: DAILY, 6PM-6AM NEXT DAY (EXCEPT AS ABOVE)
 - **Should `s` warn if someone else has saved another sign to the file?** Today the last save wins, so of two officers who have one file open, the first loses her work with no warning. The alternative is to refuse the first `s`, and replace the file on a second.
-- **Is it enough that tips are found nearly always?** Of 3,246 slips that cost an ordinary curb a line, one got no tip, and four needed two tips to win back all their lines. Of 617 curbs with no tip, one had a change of up to an hour that saves a line. The alternative is to try every such change, which is thousands of signs for each key.
+- **Is it enough that tips are found nearly always?** Of 3,246 slips that cost an ordinary curb a line, one got no tip, and four needed two tips to win back all their lines. Of 617 curbs with no tip, one had a stretch of up to an hour that could be repainted to save a line. The alternative is to try every such change, which is thousands of signs for each key.
 
 ## Rules that must always hold
 1. Reading my sign back gives exactly my grid, even where a period crosses midnight or the end of the week.

@@ -4,7 +4,8 @@ import system { FakeDisk }
 const before = "PERMIT ONLY: DAILY, 10PM-6AM NEXT DAY\n"
 const after = "NO PARKING: AT ALL TIMES\n"
 
-// This is worked out once, so that the simulation's steps are spent on faults.
+// These are worked out once, so that the simulations' steps are spent on faults.
+const unedited = App(reading.read_sign(before))
 const edited = App(reading.read_sign(after))
 
 with Fs, Disk, FileInfo, FileControl = FakeDisk.new()
@@ -32,11 +33,15 @@ test "a file that has stopped being a sign since it was opened is left alone" {
 
 test "whatever fails, she can quit unasked only if the file holds her sign" {
   io.save("sign.txt", before)
-  var document = Document.open("sign.txt")
-  if each(true, false) { document.app.apply(:paint(:no_parking)) }
+  var document = Document { app: edited, path: "sign.txt", saved: unedited.sign.week }
   simulate(() => { _ = document.save() })
-  if each(true, false) { document.app.apply(:undo) }
-  if each(true, false) { Disk.restart(Sim.below(9)) }
+  file = io.read_text("sign.txt")
+  Disk.restart(Sim.below(9))
+  after_power_cut = io.read_text("sign.txt")
 
-  expect document.has_unsaved_changes() or io.read_text("sign.txt") == document.app.sign.text
+  // She keeps her change, or undoes it.
+  for app in [edited, unedited] {
+    document.app = app
+    expect document.has_unsaved_changes() or file == app.sign.text == after_power_cut
+  }
 }

@@ -5,6 +5,8 @@ Fill in a week of curb rules, half hour by half hour, and get the matching parki
     stet build
     tmp/main elm-street.txt    # opens the sign if it's there; the default is sign.txt
 
+It needs a window of at least 80 columns by 18 rows. A smaller one may cut things off.
+
 ```
     12am  3am   6am   9am   noon  ▼     6pm   9pm
 MON RRRRRRRRRRRR··L30mP2hPPPPPPPPPPPNNNNP2hP····RRRR

@@ -1,0 +1,129 @@
+// Two windows, and a person with a text editor, all at work on one file.
+import io
+import system { FakeDisk }
+import extra/term_ui as ui
+import ./document { Document }
+import ./screens { render, wait }
+import ./view
+
+with Fs, Disk, FileInfo, FileControl = FakeDisk.new()
+
+const right = "\x1b[C"
+const down = "\x1b[B"
+
+const warning = "NOT SAVED: the file now holds another sign. Press s again to replace it"
+const saved = "Curb sign (saved): elm.txt"
+
+const paid = "PAID PARKING: MON-FRI, 9AM-6PM\n"
+const paid_below = "PAID PARKING: MON-FRI, 9AM-6PM (EXCEPT AS ABOVE)\n"
+const sign_of_a = "NO PARKING: MON, 9AM-9:30AM\n{paid_below}"
+const sign_of_b = "LOADING ONLY: TUE, 9AM-9:30AM\n{paid_below}"
+
+type Window { state: view.State, session: ui.Session, screen: Text = "" }
+
+fn Window.new() -> Window {
+  Window {
+    state: view.State { document: Document.open("elm.txt") },
+    session: ui.Session.new((80, 18)),
+  }
+}
+
+// She waits for the screen, and then her keys arrive in one burst.
+fn Window.press(edit self, keys: Str) {
+  _ = wait(edit @session, edit @state)
+  @type_ahead(keys)
+}
+
+// These keys are already there when the program has finished with the last ones.
+fn Window.type_ahead(edit self, keys: Str) {
+  @session.advance(1s)
+  @session.send_keys(keys, uses_alt: false)
+  @screen = render(edit @session, edit @state).text()
+}
+
+fn Window.top_row(self) -> Str { @screen.cut('\n').0.trim() }
+
+fn Window.is_asking(self) -> Bool { @screen.contains("The sign isn't saved") }
+
+fn file() -> Text? {
+  io.read_text("elm.txt") catch io.Error { reason: :missing, .. } { return none }
+}
+
+fn two_windows() -> (Window, Window) {
+  io.save("elm.txt", paid)
+  (Window(), Window())
+}
+
+// Both have the file open, and then A saves her sign.
+fn after_a_saves() -> (Window, Window) {
+  var (a, b) = two_windows()
+  a.press("ns")
+  expect a.top_row() == saved and file() == sign_of_a
+  (a, b)
+}
+
+test "a save warns before it replaces another window's sign, and the warning stays up" {
+  var (_, b) = after_a_saves()
+  b.press("{down}ls")
+  expect b.top_row() == warning and file() == sign_of_a
+  b.press(right)
+  expect b.top_row() == warning
+  b.press("s")
+  expect b.top_row() == saved and file() == sign_of_b
+}
+
+test "a double tap only warns, and she can then save and quit" {
+  var (_, b) = after_a_saves()
+  b.press("{down}l")
+  b.press("ss")
+  expect b.top_row() == warning and file() == sign_of_a
+  b.press("q")
+  expect b.is_asking()
+  b.press("s")
+  expect b.session.has_quit() and file() == sign_of_b
+}
+
+test "she's warned afresh about yet another sign" {
+  var (a, b) = after_a_saves()
+  b.press("{down}ls")
+  expect b.top_row() == warning
+  a.press("{down}ns")
+  expect a.top_row() == saved
+  b.press("s")
+  expect b.top_row() == warning and file() == "NO PARKING: MON & TUE, 9AM-9:30AM\n{paid_below}"
+  b.press("s")
+  expect b.top_row() == saved and file() == sign_of_b
+}
+
+test "save and quit warns too, and stays in the editor" {
+  var (_, b) = after_a_saves()
+  b.press("{down}l{each("qs", "qss", "sqs")}")
+  expect b.top_row() == warning and not b.is_asking() and not b.session.has_quit()
+  b.press("qd")
+  expect b.session.has_quit() and file() == sign_of_a
+}
+
+test "there's no warning if the file has nothing to lose" {
+  var (a, b) = two_windows()
+  match each("retyped", "removed", "the same sign") {
+    "retyped" => io.save("elm.txt", "paid parking: mon-fri, 9am-6pm")
+    "removed" => io.remove("elm.txt")
+    else => a.press("ns")
+  }
+
+  b.press("ns")
+  expect b.top_row() == saved and file() == sign_of_a
+}
+
+test "a sign that appears gets a warning, which doesn't let her replace what isn't a sign" {
+  var b = Window()
+  io.save("elm.txt", each("NO PARKING: AT ALL TIMES", ""))
+  b.press("ns")
+  expect b.top_row() == warning
+  io.save("elm.txt", "buy milk")
+  for _ in 0..2 {
+    b.press("s")
+    expect b.top_row() == "NOT SAVED: elm.txt now holds something that isn't a sign"
+    expect file() == "buy milk"
+  }
+}

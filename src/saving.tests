@@ -3,8 +3,11 @@ import io
 import system { FakeDisk }
 import extra/term_ui as ui
 import ./document { Document }
+import ./reading
 import ./screens { render, wait }
+import ./sign { Sign }
 import ./view
+import ./week { Week }
 
 with Fs, Disk, FileInfo, FileControl = FakeDisk.new()
 
@@ -125,5 +128,97 @@ test "a sign that appears gets a warning, which doesn't let her replace what isn
     b.press("s")
     expect b.top_row() == "NOT SAVED: elm.txt now holds something that isn't a sign"
     expect file() == "buy milk"
+  }
+}
+
+table Keys   | typed: List<Text> {
+  save       | ["s"]
+  save_twice | ["s", "S"]
+  paint_save | ["n", "s"]
+  other_save | ["l", "s"]
+  undo_save  | ["u", "s"]
+  quit_save  | ["q", "s"]
+  save_quit  | ["s", "q"]
+  paint      | ["r"]
+  undo       | ["u"]
+  move       | [right]
+  escape     | ["\x1b"]
+}
+
+table Edit   | text: Text? {
+  removed    | none
+  emptied    | ""
+  as_it_was  | paid
+  retyped    | "\n{paid.lower_ascii()}"
+  as_a_would | sign_of_a
+  corrected  | "NO PARKING: AT ALL TIMES"
+  not_a_sign | "buy milk"
+}
+
+data Turn { by_hand: Edit?, is_second_window: Bool, waits: Bool, keys: Keys }
+
+// What one officer knows, going by the ticket's words. It's kept apart from the program's state.
+type Officer {
+  own: Week?,
+  warned_of: Week? = none,
+  has_seen_warning: Bool = false,
+  has_failed: Bool = false,
+  is_asked: Bool = false,
+  has_quit: Bool = false,
+}
+
+// Does what a key should do, to her and to the file, when this grid is on her screen.
+fn Officer.press(edit self, key: Str, on_screen: Week, edit text: Text?) {
+  is_unsaved = @has_failed or @warned_of is not none or @own != on_screen
+  if key == "q" and is_unsaved { @is_asked = true }
+  if key == "q" and not is_unsaved { @has_quit = true }
+  if key == "\x1b" { @is_asked = false }
+  if key is not ("s" | "S") { return }
+
+  is_quitting = replace(edit @is_asked, false)
+  if @warned_of is not none and not @has_seen_warning { return }
+  warned_of = replace(edit @warned_of, none)
+  (@has_seen_warning, @has_failed) = (false, text == "buy milk")
+  if @has_failed { return }
+
+  grid = text.map(words => reading.read_sign(words))
+  if not [none, @own, on_screen, warned_of].has(grid) {
+    @warned_of = grid
+    return
+  }
+
+  (text, @own, @has_quit) = (Sign(on_screen).text, on_screen, is_quitting)
+}
+
+test "whoever writes the file, s replaces just what she knows of or was shown a warning about" (
+  turns: List<Turn>,
+) {
+  set_time_limit(120s)
+  (a, b) = two_windows()
+  var windows = [a, b], text = file()
+  var officers = List.filled(2, Officer { own: reading.read_sign(paid) })
+  for turn in turns.first_items(12) {
+    if turn.by_hand is some(change) {
+      text = change.text
+      if text is some(words) { io.save("elm.txt", words) } else { io.remove("elm.txt") }
+    }
+
+    who = if turn.is_second_window { 1 } else { 0 }
+    edit window = windows[who]
+    edit officer = officers[who]
+    if turn.waits {
+      _ = wait(edit window.session, edit window.state)
+      officer.has_seen_warning = true
+    }
+
+    for key in turn.keys.typed {
+      if officer.has_quit { break }
+      window.type_ahead(key)
+      officer.press(key, window.state.document.app.sign.week, edit text)
+      expect file() == text and window.session.has_quit() == officer.has_quit
+      if officer.has_quit { break }
+      expect (window.top_row() == warning) == (officer.warned_of is not none)
+      expect window.is_asking() == officer.is_asked
+    }
   }
 }

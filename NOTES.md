@@ -1,7 +1,7 @@
 # Notes
 
 ## Open questions
-- **Should `s` warn if someone else has saved another sign to the file?** Today the last save wins, so of two officers who have one file open, the first loses her work with no warning. The alternative is to refuse the first `s`, and replace the file on a second.
+- **Should a second `s` have to wait longer than a `y` does?** It counts as soon as the warning has been drawn, as you asked, and that takes a few milliseconds on an ordinary sign. So a double tap is ignored if it arrives in one burst or while the program is busy, but two taps a tenth of a second apart replace the other sign before you can read the warning. The alternative is to ignore `s` for half a second after a warning.
 
 ## Rules that must always hold
 1. Reading my sign back gives exactly my grid, even where a period crosses midnight or the end of the week.
@@ -12,6 +12,8 @@
 6. The file that I save holds the sign that I see, and a file that isn't a sign is left alone.
 7. No rule stands below a milder one without need. A sign leaves the strictest-first order only to save a line, and even then a rule comes straight after a milder one only where one of its lines gives way to that rule.
 8. Putting a sign in order adds no line to what the search for a short sign found.
+9. My save never replaces another sign until I've been shown a warning about that sign and have asked again.
+10. When nothing else has touched the file, one `s` saves it.
 
 ## Other rules
 - The week repeats, from Monday to Sunday. There are no dates, holidays or clock changes.
@@ -30,7 +32,11 @@
 - A window smaller than 80 by 18 may cut things off.
 - While a suggestion is shown, only `y`, `v`, Esc, scrolling and Ctrl-C work. It can't be approved in a window smaller than 80 by 18, which might hide its changes. A `y` that's typed before the suggestion has been drawn, or within a millisecond of that, is ignored.
 - A file that was edited by hand may use lower case and blank lines. It's refused, with the line's number, if a line can't be read or contradicts one above it. A period has to end after it starts, so one that comes round to its own day says `NEXT`, as in `MON 6PM TO NEXT MON 3PM`.
-- Saving replaces the whole file with the program's own wording, even if it has become another sign since it was opened. If it's no longer a sign, or can't be read, the save fails and says why, and she can move the file away and save again.
+- Saving replaces the whole file with the program's own wording. If it's no longer a sign, or can't be read, the save fails and says why, and she can move the file away and save again.
+- Another sign is one whose grid is neither on this window's screen nor the one that it last saved (or opened, if it hasn't saved). Wording and order don't count, and a missing file has nothing to lose. An empty file is a sign, so one that appears after she began a new sign is another sign too.
+- A save that finds another sign writes nothing, and warns on the top row until she next tries to save. That save replaces the file if it still holds that grid, and warns afresh if it holds yet another. If it fails, the warning is used up. "Save and quit" warns in the same way, and stays in the editor.
+- An `s` that's typed before the warning has been drawn, or within a millisecond of that, is ignored. At the question about quitting, it just closes the question.
+- If a save fails after it has replaced the file, that grid counts as the one last saved, and brings no warning. If the file couldn't be read back just then either, nothing shows whose sign it holds, so rule 9 comes before rule 10, and she may be warned.
 - A change that another program makes to the file in the instant between a save's look and its write may be lost.
-- `q` asks first if there are unsaved changes. After a failed save, the sign counts as unsaved until a save works, even if she undoes. Ctrl-C or a signal saves nothing, and prints an unsaved sign to standard output.
+- `q` asks first if there are unsaved changes. After a warning or a failed save, the sign counts as unsaved until a save works, even if she undoes. Ctrl-C or a signal saves nothing, and prints an unsaved sign to standard output.
 - The exit code is 0 after `q`, 1 if the file or the terminal can't be used, 2 for a wrong command line, and 130 after Ctrl-C.

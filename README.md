@@ -40,6 +40,8 @@ Tip: changing SAT, 9AM-9:30AM saves 1 line. v to view
 
 To try it, press Space, Right 17 times, Down 4 times and `p`. The sign reads `PAID PARKING: MON-FRI, 9AM-6PM`.
 
+If another window or an edit by hand has put another sign in the file, `s` writes nothing and warns on the top row. Press `s` again to replace that sign.
+
 ## Reading a sign
 Time that no line mentions is free. Hours belong to the day that they start on. `12AM` starts a day, and `MIDNIGHT` ends it. A line that says `(EXCEPT AS ABOVE)` or `ALL OTHER TIMES` gives way to the lines above it. The strictest rule comes first, unless the program finds another order that saves a line.
 
@@ -49,7 +51,8 @@ Time that no line mentions is free. Hours belong to the day that they start on. 
 - The grid changes only by painting, undoing or approving. Painting alters just the selected half hours. Approving gives exactly the grid of the suggestion under review, and does nothing if there isn't one. What each key does, which half hours a block selects and which rule a brush paints are only tested.
 - Undo gives back the grid from before the latest change that hasn't been undone, and does nothing if there isn't one.
 - A suggestion's list of changes has every half hour that would change and no other, each with its rule before and after. Putting the list into words on the screen is only tested.
-- The editor starts only if the file on the command line, or sign.txt, was missing or could be read as a sign. A save reads that file again, and writes the current sign's text to it just if it's still missing or a sign. Another program could change it in the instant between the two. It counts as saved just if the write succeeded. Nothing else writes a file. That the terminal library hands the editor's state from key to key is only tested.
+- The editor starts only if the file on the command line, or sign.txt, was missing or could be read as a sign. Nothing but a save writes a file. That the terminal library hands the editor's state from key to key is only tested.
+- A save reads that file again, and writes the current sign's text to it just if it's missing, or holds the grid that was opened or last saved, the current one, or the one that the warning is about. For any other sign it writes nothing, and the warning is then about that sign. It counts as saved just if the write succeeded. Another program could change the file in the instant between the look and the write.
 - A sign's text is its lines in words, in their order. That the screen draws those lines is only tested.
 - On every sign, a rule comes straight after a milder one only where one of its lines gives way to that rule. The proof has its own list of which rule is the stricter.
 - Putting a sign in order never adds to the lines that the search for a short sign found. An order that it didn't find may be shorter.
@@ -62,6 +65,8 @@ Time that no line mentions is free. Hours belong to the day that they start on. 
 - That the words mean to a person what the reading code takes them to mean.
 - The leave-by words. Every day and time, and every length of stay, is read back. On drawn grids, each driver's row is read off the screen and compared with the proved time.
 - That approving does what the screen lists, which is read off the smallest window, and that `y` does nothing until the suggestion has been drawn, even if it was typed during a slow key. The program can't tell when a remote terminal shows what it drew.
+- That the warning is drawn and stays up, and that `s` does nothing until it has been drawn. Two windows and edits by hand take drawn turns on one file, and are compared with a model after every key.
+- That her own failed save brings no warning.
 - That a rule's lines stay together, and that a sign leaves the order only to save a line. On grids of up to five rules, signs are compared with every order that would put a stricter rule higher.
 - That no line of a sign could be left out.
 - That signs are short and that suggestions are found. Both are searches, which can miss the best answer. A test puts a small slip in 150 ordinary curbs, and expects a suggestion that wins back any line that it costs.

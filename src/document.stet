@@ -4,13 +4,17 @@ import ./app { App }
 import ./reading
 import ./week { Week }
 
+pub type NotSaved =
+  | failed(Text)        // with the reason
+  | another_sign(Week)  // The file held this grid, so she's warned before it's replaced.
+
 pub type Document {
   pub app: App,
   pub readonly path: Path,
-  // The grid that was opened or last saved, or none if there's no file yet.
+  // The grid that she opened or last put in the file, or none if there's no file yet.
   pub readonly saved: Week?,
-  // Why the last save failed, if it did.
-  pub readonly save_error: Text? = none,
+  // Why the last save didn't work, if it didn't.
+  pub readonly not_saved: NotSaved? = none,
 }
   claim every method { @path == old @path }
 
@@ -47,39 +51,85 @@ fn sign_in(path: Path) -> Week? {
 // Some editors begin a file with a byte-order mark.
 fn without_mark(text: Str) -> Str { text.trim_prefix("\u{feff}") }
 
-// A save may fail after it has replaced the file, so until one works, the file's grid isn't known.
+// After a warning or a failure, the file's grid isn't known to be hers until a save works.
 pub fn Document.has_unsaved_changes(self) -> Bool {
-  @save_error is not none or @app.sign.week != (@saved else Week {})
+  @not_saved is not none or @app.sign.week != (@saved else Week {})
 }
 
-// Returns whether it was saved.
+pub fn Document.has_warning(self) -> Bool { @not_saved is some(:another_sign(_)) }
+
+// Whether a file that holds this has a sign that she neither has nor was warned about.
+spec fn Document.would_lose(self, found: Week?) -> Bool {
+  found is some(week)
+    and week != @saved
+    and week != @app.sign.week
+    and @not_saved != NotSaved.another_sign(week)
+}
+
+// Returns whether it was saved. If there's a warning, call it only once she has seen that.
 pub fn Document.save(edit self) -> Bool {
   claim before io.save(path, contents, is_durable) {
     path == (old self).path and contents == (old self).app.sign.text.bytes and is_durable
   }
 
-  // It replaces only a sign, whatever has happened to the file since it was opened.
-  claim before io.save(path, _, _) { last sign_in(path) returned _ }
+  // It replaces only a sign, whatever has happened to the file since it was opened, and never one
+  // that she'd lose unawares.
+  claim before io.save(path, _, _) {
+    last sign_in(path) returned found and not (old self).would_lose(found)
+  }
 
-  // It always tries to replace a sign, and counts it as saved just if that worked.
-  claim sign_in.calls.size == 1 and if sign_in returned _ { io.save.calls.size == 1 }
+  // It always looks, and then either warns about just what it found, or tries to write.
+  claim sign_in called and io.save.calls.size <= 1
+  claim io.save called or every sign_in(_) returned found {
+    (old self).would_lose(found)
+      and found is some(week)
+      and @not_saved == NotSaved.another_sign(week)
+  }
+
+  claim if @not_saved is some(:another_sign(week)) {
+    io.save never called and sign_in returned some(week)
+  }
+
+  // It counts as saved just if the write worked. A grid becomes hers only if she wrote it.
   claim result == (io.save returned _) and result == not @has_unsaved_changes()
-  claim if result { @saved == @app.sign.week } else { @saved == old @saved }
+  claim if result { @saved == @app.sign.week }
+  claim result
+    or @saved == old @saved
+    or (@saved == @app.sign.week
+      and io.save called
+      and last sign_in returned found
+      and found == @saved)
+
   claim @app.sign == old @app.sign
   claim never uses files except [sign_in, io.save]
 
-  {
-    _ = sign_in(@path)
-    io.save(@path, @app.sign.text)
-  } catch e {
-    @save_error = match e {
+  found = sign_in(@path) catch e {
+    @not_saved = :failed(match e {
       io.Error(reason) => "{reason.unquoted()}"
       reading.Unreadable(_) => "{@path.display()} now holds something that isn't a sign"
-    }
+    })
 
     return false
   }
 
-  (@saved, @save_error) = (@app.sign.week, none)
+  on_screen = @app.sign.week
+  if found is some(week) and week != @saved and week != on_screen {
+    warning = NotSaved.another_sign(week)
+    if @not_saved != warning {
+      @not_saved = warning
+      return false
+    }
+  }
+
+  io.save(@path, @app.sign.text) catch e {
+    @not_saved = :failed("{e.unquoted()}")
+
+    // It may have replaced the file before it failed, and she needs no warning about her own sign.
+    left = sign_in(@path) catch _ { return false }
+    if left == on_screen and found != on_screen { @saved = on_screen }
+    return false
+  }
+
+  (@saved, @not_saved) = (on_screen, none)
   true
 }

@@ -12,7 +12,8 @@ with Fs, Disk, FileInfo, FileControl = FakeDisk.new()
 
 test "whatever fails, the file has the old sign or the new one, and the new one if it says saved" {
   io.save("sign.txt", before)
-  var document = Document { app: edited, path: "sign.txt", saved: none }, is_saved = false
+  var document = Document { app: edited, path: "sign.txt", saved: unedited.sign.week }
+  var is_saved = false
   simulate(() => { is_saved = document.save() })
   Disk.restart(Sim.below(9))
 
@@ -44,4 +45,13 @@ test "whatever fails, she can quit unasked only if the file holds her sign" {
     document.app = app
     expect document.has_unsaved_changes() or file == app.sign.text == after_power_cut
   }
+}
+
+test "whatever fails, a first save leaves another sign as it was" {
+  io.save("sign.txt", before)
+  var document = Document { app: edited, path: "sign.txt", saved: none }
+  simulate(() => { _ = document.save() })
+  Disk.restart(Sim.below(9))
+
+  expect io.read_text("sign.txt") == before and document.has_unsaved_changes()
 }

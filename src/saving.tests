@@ -131,6 +131,53 @@ test "a sign that appears gets a warning, which doesn't let her replace what isn
   }
 }
 
+test "a warning counts as unsaved, and stays through an undo, a suggestion and a question" {
+  var (_, b) = after_a_saves()
+  b.press("{down}ls")
+  for keys in ["v", "\x1b", "u", "q"] {
+    b.press(keys)
+    expect b.top_row() == warning
+    expect b.screen.contains("y approve") == (keys == "v") and b.is_asking() == (keys == "q")
+  }
+}
+
+// The first sync is the new file's. The second is the folder's, once the file has been replaced.
+test "her own failed saves bring no warning, whether or not they reached the file" {
+  var (a, _) = two_windows()
+  for keys in ["ns", each("ls", "us", "s")] {
+    Fs.syncs_before_failure = each(0, 1)
+    a.press(keys)
+    expect a.top_row().starts_with("NOT SAVED: elm.txt")
+  }
+
+  Fs.syncs_before_failure = none
+  a.press("{each("r", "uu")}s")
+  expect a.top_row() == saved and file() == a.state.document.app.sign.text
+}
+
+test "a sign that she failed to write isn't hers when someone else saves it" {
+  var (a, b) = two_windows()
+  is_a_first = each(true, false)
+  if is_a_first { a.press("ns") }
+  Fs.syncs_before_failure = 0
+  b.press("ns")
+  Fs.syncs_before_failure = none
+  if not is_a_first { a.press("ns") }
+  b.press("ls")
+  expect b.top_row() == warning and file() == sign_of_a
+}
+
+test "a save that fails uses up the warning" {
+  var (_, b) = after_a_saves()
+  b.press("{down}ls")
+  Fs.syncs_before_failure = 0
+  b.press("s")
+  expect b.top_row().starts_with("NOT SAVED: elm.txt")
+  Fs.syncs_before_failure = none
+  b.press("s")
+  expect b.top_row() == warning and file() == sign_of_a
+}
+
 table Keys   | typed: List<Text> {
   save       | ["s"]
   save_twice | ["s", "S"]

@@ -12,7 +12,9 @@ pub fn state_with(week: Week) -> view.State { view.State { document: Document("s
 // She waits for the screen before each `y`, as she has to.
 pub fn press(edit state: view.State, keys: Str, size: (Int, Int) = (80, 24)) -> tui.Frame {
   var session = ui.Session.new(size)
-  state.sighting = sighting.unseen  // A new session has a new clock.
+
+  // A new session has a new clock.
+  (state.suggestion, state.warning) = (sighting.unseen, sighting.unseen)
   for index, others in keys.split('y').list() {
     if index > 0 {
       _ = wait(edit session, edit state)

@@ -19,7 +19,12 @@ const status_rows = 1
 const bold = Style { bold: true }
 const dim = Style { dim: true }
 
-pub data State { document: Document, is_confirming_quit: Bool = false, sighting: Sighting = unseen }
+pub data State {
+  document: Document,
+  is_confirming_quit: Bool = false,
+  suggestion: Sighting = unseen,
+  warning: Sighting = unseen,
+}
 
 table command_for(key: Key) -> Command? {
   :left                    => :move(:half_hours(-1))
@@ -56,13 +61,20 @@ table brush_help(brush: Brush) -> (Str, Str) {
 pub fn show(edit state: State) {
   claim state.document.path == old state.document.path
   claim before io.save(path, _, _) { path == old state.document.path }
+  claim never uses Document.save except [save]
 
   file_status(state.document)
-  body(edit state.document.app, edit state.sighting)
+  state.warning.watch("warning", is_on_screen: state.document.has_warning())
+  ui.intercept_keys(_ => {
+    _ = state.warning.note_key()
+    false
+  })
+
+  body(edit state.document.app, edit state.suggestion)
 
   // During a review, the sign on the screen isn't the one that would be saved.
   if state.document.app.reviewing is none {
-    if is_typed('s') { _ = state.document.save() }
+    if is_typed('s') { _ = save(edit state) }
     if is_typed('q') {
       if state.document.has_unsaved_changes() { state.is_confirming_quit = true } else { ui.quit() }
     }
@@ -71,12 +83,28 @@ pub fn show(edit state: State) {
   if state.is_confirming_quit { quit_dialog(edit state) }
 }
 
+// Returns whether it was saved. An `s` that was typed before a warning was drawn doesn't count.
+fn save(edit state: State) -> Bool {
+  claim before Document.save(document) {
+    not document.has_warning() or last Sighting.note_key returned true
+  }
+
+  if state.document.has_warning() and not state.warning.note_key() { return false }
+  state.warning.start_again()
+  state.document.save()
+}
+
 fn is_typed(letter: Char) -> Bool {
   ui.is_pressed(:char(letter)) or ui.is_pressed(:char(letter.upper_ascii()))
 }
 
 fn file_status(document: Document) {
-  if document.save_error is some(reason) {
+  if document.not_saved is some(why) {
+    reason: Str = match why {
+      :failed(message) => message
+      :another_sign(_) => "the file now holds another sign. Press s again to replace it"
+    }
+
     return ui.label("NOT SAVED: {reason}", style: Style { color: :red, bold: true })
   }
 
@@ -96,7 +124,7 @@ fn quit_dialog(edit state: State) {
     ui.label(" s save and quit   d discard and quit   Esc stay")
     if is_typed('s') {
       state.is_confirming_quit = false
-      if state.document.save() { ui.quit() }
+      if save(edit state) { ui.quit() }
     }
 
     if is_typed('d') { ui.quit() }
@@ -108,7 +136,7 @@ fn body(edit app: App, edit sighting: Sighting) {
   ui.with_size((columns, rows) => {
     // She can't approve what she can't see.
     is_hidden = app.reviewing is not none and not review_view.fits(columns, status_rows + rows)
-    sighting.watch(is_on_screen: app.reviewing is not none and not is_hidden)
+    sighting.watch("suggestion", is_on_screen: app.reviewing is not none and not is_hidden)
     ui.on_event(event => {
       was_seen = sighting.note_key()
       command = command_in(event) else return false

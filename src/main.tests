@@ -77,6 +77,12 @@ test "a save, from either key, touches no file but the one that was named" {
   expect Fs.files["elm.txt"] == "NO PARKING: MON, 9AM-9:30AM\n{nights}"
 }
 
+test "a file in a missing folder is refused at the start, and nothing is made" {
+  Env.arguments = ["nope/elm.txt"]
+  expect run_with("q") == 1 and Fs.files.is_empty() and not Fs.is_folder("nope")
+  expect Log.lines == [`curbsign: can't open "nope/elm.txt": its folder is missing`]
+}
+
 test "a second file on the command line is refused" {
   Env.arguments = ["elm.txt", "oak.txt"]
   expect main() == 2 and Fs.files.is_empty()

@@ -1,16 +1,23 @@
 // Types into the built program, PROGRAM, on a terminal of its own, and checks what it draws.
 import exec
+import file_details
 import io
 import random
 import settings
 import tasks
 import extra/tui
 
+const one_rule = "NO PARKING: MON, 9AM-9:30AM\n"
+
 // The running program. Its output is played on `screen`, which is a terminal emulator.
 type Window { child: exec.Child, screen: tui.Pane }
 
-fn Window.open() -> Window {
+fn command_for(file: Str) -> exec.Command {
   program = settings.program("PROGRAM") else panic("PROGRAM isn't set")
+  "{program} {exec.any_argument(file)}"
+}
+
+fn Window.open(file: Str) -> Window {
   options = exec.Start {
     input: :terminal,
     output: :terminal,
@@ -19,7 +26,7 @@ fn Window.open() -> Window {
     input_permit: exec.any_input(),
   }
 
-  :started(child) = exec.start(program, options) else panic("it didn't start")
+  :started(child) = exec.start(command_for(file), options) else panic("it didn't start")
   Window { child, screen: tui.Pane.new(80, 24, 0) }
 }
 
@@ -65,7 +72,7 @@ fn clock(half_hours: Int) -> Text {
 
 fn main() {
   run([("", "needs no sign"), ("n", "NO PARKING: MON, 9AM-9:30AM"), ("s", "(saved)")])
-  if io.read_text("sign.txt") != "NO PARKING: MON, 9AM-9:30AM\n" { panic("it saved another sign") }
+  if io.read_text("sign.txt") != one_rule { panic("it saved another sign") }
 
   io.save("sign.txt", ragged_sign())
   run([("", "Tip:"), ("v", "Suggestion 1 of"), ("y", "(unsaved changes)"), ("s", "(saved)")])
@@ -78,7 +85,7 @@ fn main() {
 
   // Likewise the second s, long before the warning is drawn.
   other = "NO PARKING: AT ALL TIMES\n"
-  var window = Window.open()
+  var window = Window.open("sign.txt")
   window.press("", "Tip:")
   io.save("sign.txt", other)
   window.press("sfufufu", "")
@@ -88,11 +95,56 @@ fn main() {
   window.press("s", "(saved)")
   window.quit()
   if io.read_text("sign.txt") != saved { panic("an s after the warning didn't save her sign") }
+
+  check_names()
+}
+
+// However a file is named, it's refused at the start, or else one s saves it. This needs the built
+// program, whose limits let it reach that file and not the folder.
+fn check_names() {
+  io.make_folders("streets/north")
+  file_details.make_symlink("streets", "to_streets")
+  file_details.make_symlink("nope", "to_nope")
+
+  for index, folder in ["", "./", "streets/", "streets/north/", "streets/../", "to_streets/"] {
+    check_saves("{folder}new{index}.txt")
+  }
+
+  for folder in ["nope/", "nope/north/", "streets/nope/", "nope/../", "to_nope/"] {
+    for name in ["elm.txt", ""] { check_refuses("{folder}{name}", "its folder is missing") }
+  }
+
+  // A link is judged by where it leads, and stays a link.
+  io.save("elm.txt", "")
+  file_details.make_symlink("elm.txt", "to_elm")
+  file_details.make_symlink("streets/oak.txt", "to_oak")
+  file_details.make_symlink("nope/ash.txt", "to_ash")
+  check_saves("to_elm")
+  check_saves("to_oak")
+  check_refuses("to_ash", "its folder is missing")
+  if io.read_text("elm.txt") != one_rule or io.read_text("streets/oak.txt") != one_rule {
+    panic("a save didn't reach the file that its link leads to")
+  }
+
+  if io.stat_no_follow("to_elm")?.kind != :link { panic("a save replaced a link") }
+  if io.exists("nope") or io.exists("streets/nope") { panic("it made a folder") }
+}
+
+fn check_saves(file: Str) {
+  run([("", "needs no sign"), ("ns", "(saved)")], file)
+  run([("", one_rule.trim())], file)
+}
+
+fn check_refuses(file: Str, reason: Str) {
+  ended = exec.run(command_for(file), timeout: 5s)
+  message = ended.error.utf8_lossy()
+  is_explained = message.lines().size == 1 and message.contains(file) and message.contains(reason)
+  if ended.code() != 1 or not is_explained { panic("{file} gave {ended.code()}: {message}") }
 }
 
 // Starts the program, types each step's keys and waits for its text, and then quits.
-fn run(steps: [(Str, Str)]) {
-  var window = Window.open()
+fn run(steps: [(Str, Str)], file: Str = "sign.txt") {
+  var window = Window.open(file)
   for (keys, expected) in steps { window.press(keys, expected) }
   window.quit()
 }

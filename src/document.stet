@@ -1,5 +1,6 @@
 // The editor and its file. The file holds only the sign's text, since that gives the grid back.
 import io
+import unix { FileInfo }
 import ./app { App }
 import ./reading
 import ./week { Week }
@@ -22,14 +23,30 @@ pub fn Document.new(path: Path, saved: Week?) -> Document {
   Document { app: App(saved else Week {}), path, saved }
 }
 
+pub data MissingFolder {}
+
 pub fn Document.open(path: Path) -> Document {
-  claim never uses files except [sign_in]
+  claim never uses files except [sign_in, is_folder_missing]
   claim if succeeds { result.path == path and not result.has_unsaved_changes() }
   claim if succeeds {
     any sign_in(from) returned week { from == path and result.saved == week }
   }
 
-  Document(path, sign_in(path))
+  found = sign_in(path)
+  if found is none and is_folder_missing(path) { fail MissingFolder {} }
+  Document(path, found)
+}
+
+// Call this for a file that's missing. The limits list the file and not its folder, so the folder
+// can only be asked about by way of the file.
+fn is_folder_missing(path: Path) -> Bool {
+  claim never uses files except [files.read]
+
+  if path.display().ends_with("/") { return true }
+
+  // The limits let a save follow a link only to a folder that's there.
+  if io.stat_no_follow(path)?.kind == :link { return Disk.save_target(path) is :same }
+  FileInfo.open_parent(path, :read) is :failed(:missing)
 }
 
 // Returns the grid that the file holds, or none if it's missing. It fails for any other file.

@@ -69,6 +69,8 @@ fn main() -> u8 {
   opened = Document.open(path) catch e {
     return match e {
       io.Error(reason) => io.report(1, "curbsign: can't read {reason}")
+      document.MissingFolder(_) =>
+        io.report(1, "curbsign: can't open {path}: its folder is missing")
       reading.Unreadable(at) =>
         io.report(1, "curbsign: {path} isn't a sign: line {at.line_number}: {at.problem.message}")
     }

@@ -5,7 +5,7 @@ import tasks
 import unix { FakeTerminal }
 
 with Env = FakeEnv.new(),
-  Fs, Disk = FakeDisk.new(),
+  Fs, Disk, FileInfo = FakeDisk.new(),
   Log = FakeLog.new(),
   Signals = FakeSignals.new(),
   Stdin = FakeStdin { input: [], stays_open: true },
@@ -80,7 +80,7 @@ test "a save, from either key, touches no file but the one that was named" {
 test "a file in a missing folder is refused at the start, and nothing is made" {
   Env.arguments = ["nope/elm.txt"]
   expect run_with("q") == 1 and Fs.files.is_empty() and not Fs.is_folder("nope")
-  expect Log.lines == [`curbsign: can't open "nope/elm.txt": its folder is missing`]
+  expect Log.lines == ["curbsign: can't open nope/elm.txt: its folder is missing"]
 }
 
 test "a second file on the command line is refused" {

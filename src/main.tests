@@ -83,6 +83,12 @@ test "a file in a missing folder is refused at the start, and nothing is made" {
   expect Log.lines == ["curbsign: can't open nope/elm.txt: its folder is missing"]
 }
 
+test "a device is refused at the start" {
+  Env.arguments = ["/dev/null"]
+  expect run_with("q") == 1
+  expect Log.lines is [line] and line.contains(`"/dev/null": it's a pipe, a socket or a device`)
+}
+
 test "a second file on the command line is refused" {
   Env.arguments = ["elm.txt", "oak.txt"]
   expect main() == 2 and Fs.files.is_empty()

@@ -1,4 +1,5 @@
 // Two windows, and a person with a text editor, all at work on one file.
+import file_details
 import io
 import system { FakeDisk }
 import extra/term_ui as ui
@@ -129,6 +130,19 @@ test "a sign that appears gets a warning, which doesn't let her replace what isn
     expect b.top_row() == "NOT SAVED: elm.txt now holds something that isn't a sign"
     expect file() == "buy milk"
   }
+}
+
+test "a pipe in the file's place fails the save, and she can go on and save once it's gone" {
+  var (_, b) = two_windows()
+  io.remove("elm.txt")
+  file_details.make_pipe("elm.txt", 0o600)
+  b.press("ns")
+  expect b.top_row().starts_with("NOT SAVED: elm.txt: it's a pipe")
+  b.press(right)
+  expect b.screen.contains("Arriving MON 9:30AM")
+  io.remove("elm.txt")
+  b.press("s")
+  expect b.top_row() == saved and file() == sign_of_a
 }
 
 test "a warning counts as unsaved, and stays through an undo, a suggestion and a question" {

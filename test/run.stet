@@ -97,6 +97,21 @@ fn main() {
   if io.read_text("sign.txt") != saved { panic("an s after the warning didn't save her sign") }
 
   check_names()
+  check_pipe()
+}
+
+// Nobody writes to this pipe, so reading it would wait forever.
+fn check_pipe() {
+  var window = Window.open("pine.txt")
+  window.press("", "(new)")
+  file_details.make_pipe("pine.txt", 0o600)
+  check_refuses("pine.txt", "it's a pipe")
+  window.press("ns", "NOT SAVED: pine.txt: it's a pipe")
+  window.press("\x1b[C", "Arriving MON 9:30AM")
+  io.remove("pine.txt")
+  window.press("s", "(saved)")
+  window.quit()
+  if io.read_text("pine.txt") != one_rule { panic("it didn't save once the pipe was gone") }
 }
 
 // However a file is named, it's refused at the start, or else one s saves it. This needs the built

@@ -33,6 +33,7 @@
 - While a suggestion is shown, only `y`, `v`, Esc, scrolling and Ctrl-C work. It can't be approved in a window smaller than 80 by 18, which might hide its changes. A `y` that's typed before the suggestion has been drawn, or within a millisecond of that, is ignored.
 - A file that was edited by hand may use lower case and blank lines. It's refused, with the line's number, if a line can't be read or contradicts one above it. A period has to end after it starts, so one that comes round to its own day says `NEXT`, as in `MON 6PM TO NEXT MON 3PM`.
 - A missing file opens as a new sign only if its folder is there. For a link, that's the folder of the file that it leads to. Otherwise the program refuses to start, and makes no folder.
+- The file has to be an ordinary file, or a link to one. Anything else is refused at once: at the start with exit code 1, and later as a failed save that says why.
 - Saving replaces the whole file with the program's own wording. If it's no longer a sign, or can't be read, the save fails and says why, and she can move the file away and save again.
 - Another sign is one whose grid is neither on this window's screen nor the one that it last saved (or opened, if it hasn't saved). Wording and order don't count, and a missing file has nothing to lose. An empty file is a sign, so one that appears after she began a new sign is another sign too.
 - A save that finds another sign writes nothing, and warns on the top row until she next tries to save. That save replaces the file if it still holds that grid, and warns afresh if it holds yet another. If it fails, the warning is used up. "Save and quit" warns in the same way, and stays in the editor.

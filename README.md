@@ -67,7 +67,7 @@ Time that no line mentions is free. Hours belong to the day that they start on. 
 - That approving does what the screen lists, which is read off the smallest window, and that `y` does nothing until the suggestion has been drawn, even if it was typed during a slow key. The program can't tell when a remote terminal shows what it drew.
 - That the warning is drawn and stays up, and that `s` does nothing until it has been drawn. Two windows and edits by hand take drawn turns on one file, and are compared with a model after every key.
 - That her own failed save brings no warning.
-- That a file in a missing folder is refused at the start.
+- That a file in a missing folder is refused at the start, and that a pipe or a device is refused without waiting, at the start or at a save.
 - That a rule's lines stay together, and that a sign leaves the order only to save a line. On grids of up to five rules, signs are compared with every order that would put a stricter rule higher.
 - That no line of a sign could be left out.
 - That signs are short and that suggestions are found. Both are searches, which can miss the best answer. A test puts a small slip in 150 ordinary curbs, and expects a suggestion that wins back any line that it costs.

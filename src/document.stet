@@ -1,4 +1,5 @@
 // The editor and its file. The file holds only the sign's text, since that gives the grid back.
+import file_details
 import io
 import unix { FileInfo }
 import ./app { App }
@@ -52,17 +53,36 @@ fn is_folder_missing(path: Path) -> Bool {
 // Returns the grid that the file holds, or none if it's missing. It fails for any other file.
 fn sign_in(path: Path) -> Week? {
   claim never uses files except [files.read]
-  claim before io.read_text(from, _) { from == path }
+  claim before read_ordinary_file(from) { from == path }
   claim if succeeds {
     if result is some(week) {
-      any io.read_text(_, _) returned text { reading.read_sign(without_mark(text)) == week }
+      any read_ordinary_file(_) returned text { reading.read_sign(without_mark(text)) == week }
     } else {
-      io.read_text failed io.Error { reason: :missing, .. }
+      read_ordinary_file failed io.Error { reason: :missing, .. }
     }
   }
 
-  text = io.read_text(path) catch io.Error { reason: :missing, .. } { return none }
+  text = read_ordinary_file(path) catch io.Error { reason: :missing, .. } { return none }
   reading.read_sign(without_mark(text))
+}
+
+// It refuses a pipe or a device at once, since reading one may never end.
+fn read_ordinary_file(path: Path) -> Text {
+  claim before file_details.open_regular_file(from) { from == path }
+  claim if succeeds {
+    any io.File.read_all(_, _) returned bytes { result.bytes == bytes }
+  }
+
+  claim if fails io.Error { reason: :missing, .. } {
+    file_details.open_regular_file failed io.Error { reason: :missing, .. }
+      or io.File.read_all failed io.Error { reason: :missing, .. }
+  }
+
+  claim never uses files except [file_details.open_regular_file, io.File.read_all]
+
+  // The error would otherwise put ./ before her file's name.
+  bytes = file_details.open_regular_file(path).read_all() catch e { fail io.error(path, e.reason) }
+  bytes.into_text() else fail io.error(path, :not_utf8)
 }
 
 // Some editors begin a file with a byte-order mark.

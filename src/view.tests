@@ -4,7 +4,7 @@ import system { FakeDisk }
 import ./samples { Stroke, painted_with }
 import ./screens { press, render, row, sign_on, state_with }
 
-with Fs, Disk = FakeDisk.new()
+with Fs, Disk, FileInfo = FakeDisk.new()
 
 const left = "\x1b[D"
 const right = "\x1b[C"

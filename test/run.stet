@@ -105,7 +105,8 @@ fn check_pipe() {
   var window = Window.open("pine.txt")
   window.press("", "(new)")
   file_details.make_pipe("pine.txt", 0o600)
-  check_refuses("pine.txt", "it's a pipe")
+  file_details.make_symlink("pine.txt", "to_pine")
+  for file in ["pine.txt", "to_pine", "/dev/zero"] { check_refuses(file, "a socket or a device") }
   window.press("ns", "NOT SAVED: pine.txt: it's a pipe")
   window.press("\x1b[C", "Arriving MON 9:30AM")
   io.remove("pine.txt")
@@ -128,6 +129,8 @@ fn check_names() {
   for folder in ["nope/", "nope/north/", "streets/nope/", "nope/../", "to_nope/"] {
     for name in ["elm.txt", ""] { check_refuses("{folder}{name}", "its folder is missing") }
   }
+
+  check_refuses("streets", "it's a folder")
 
   // A link is judged by where it leads, and stays a link.
   io.save("elm.txt", "")

@@ -40,7 +40,7 @@ Tip: changing SAT, 9AM-9:30AM saves 1 line. v to view
 
 To try it, press Space, Right 17 times, Down 4 times and `p`. The sign reads `PAID PARKING: MON-FRI, 9AM-6PM`.
 
-If another window or an edit by hand has put another sign in the file, `s` writes nothing and warns on the top row. Press `s` again to replace that sign.
+If another window or an edit by hand has put another sign in the file, `s` writes nothing and warns on the top row. Press `s` again to replace that sign. For the first half second `s` is ignored, so a double tap replaces nothing.
 
 ## Reading a sign
 Time that no line mentions is free. Hours belong to the day that they start on. `12AM` starts a day, and `MIDNIGHT` ends it. A line that says `(EXCEPT AS ABOVE)` or `ALL OTHER TIMES` gives way to the lines above it. The strictest rule comes first, unless the program finds another order that saves a line.
@@ -65,7 +65,7 @@ Time that no line mentions is free. Hours belong to the day that they start on. 
 - That the words mean to a person what the reading code takes them to mean.
 - The leave-by words. Every day and time, and every length of stay, is read back. On drawn grids, each driver's row is read off the screen and compared with the proved time.
 - That approving does what the screen lists, which is read off the smallest window, and that `y` does nothing until the suggestion has been drawn, even if it was typed during a slow key. The program can't tell when a remote terminal shows what it drew.
-- That the warning is drawn and stays up, and that `s` does nothing until it has been drawn. Two windows and edits by hand take drawn turns on one file, and are compared with a model after every key.
+- That the warning is drawn and stays up, and that `s` does nothing until half a second after it has been drawn. Two windows and edits by hand take drawn turns on one file, and are compared with a model after every key.
 - That her own failed save brings no warning.
 - That a file in a missing folder is refused at the start, and that a pipe or a device is refused without waiting, at the start or at a save.
 - That a rule's lines stay together, and that a sign leaves the order only to save a line. On grids of up to five rules, signs are compared with every order that would put a stricter rule higher.

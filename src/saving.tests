@@ -41,6 +41,23 @@ fn Window.press(edit self, keys: Str) {
 // These keys are already there when the program has finished with the last ones.
 fn Window.type_ahead(edit self, keys: Str) {
   @session.advance(1s)
+  @send(keys)
+}
+
+// The program has nothing to do for this long, and then her keys arrive.
+fn Window.press_after(edit self, delay: Duration, keys: Str) {
+  var left = delay
+  while @session.next_timeout() is some(timeout) and timeout < left {
+    @session.advance(timeout)
+    left -= timeout
+    _ = render(edit @session, edit @state)
+  }
+
+  @session.advance(left)
+  @send(keys)
+}
+
+fn Window.send(edit self, keys: Str) {
   @session.send_keys(keys, uses_alt: false)
   @screen = render(edit @session, edit @state).text()
 }
@@ -85,6 +102,44 @@ test "a double tap only warns, and she can then save and quit" {
   expect b.is_asking()
   b.press("s")
   expect b.session.has_quit() and file() == sign_of_b
+}
+
+test "s is ignored for half a second after a warning, whatever she types meanwhile" {
+  var (_, b) = after_a_saves()
+  b.press("{down}ls")
+  for delay in each([100ms, 100ms, 300ms], [1ms, 1ms, 498ms], [498ms, 1ms, 1ms]) {
+    b.press_after(delay, each("s", "qs", "{right}s"))
+    expect b.top_row() == warning and not b.is_asking() and file() == sign_of_a
+  }
+
+  b.press_after(5ms, "s")
+  expect b.top_row() == saved and file() == sign_of_b
+}
+
+test "the half second begins when the warning is drawn, however long that takes" {
+  var (_, b) = after_a_saves()
+  b.press("{down}ls")
+  b.type_ahead("")
+  b.press_after(499ms, "s")
+  expect b.top_row() == warning and file() == sign_of_a
+}
+
+test "an s that the program is too busy to take within the half second is still ignored" {
+  var (_, b) = after_a_saves()
+  b.press("{down}ls")
+  b.press_after(100ms, right)
+  b.type_ahead("s")
+  expect b.top_row() == warning and file() == sign_of_a
+}
+
+test "a fresh warning has its own half second" {
+  var (_, b) = after_a_saves()
+  b.press("{down}ls")
+  io.save("elm.txt", "NO PARKING: AT ALL TIMES")
+  for delay in [1s, 499ms] {
+    b.press_after(delay, "s")
+    expect b.top_row() == warning and file() == "NO PARKING: AT ALL TIMES"
+  }
 }
 
 test "she's warned afresh about yet another sign" {

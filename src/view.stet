@@ -83,14 +83,15 @@ pub fn show(edit state: State) {
   if state.is_confirming_quit { quit_dialog(edit state) }
 }
 
-// Returns whether it was saved. An `s` that was typed before a warning was drawn doesn't count.
+// Returns whether it was saved. An `s` that was typed before she could read a warning doesn't
+// count.
 fn save(edit state: State) -> Bool {
   claim before Document.save(document) {
     not document.has_warning() or last Sighting.note_key returned true
   }
 
   if state.document.has_warning() and not state.warning.note_key() { return false }
-  state.warning.start_again()
+  state.warning.start_with_time_to_read()
   state.document.save()
 }
 

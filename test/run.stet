@@ -92,6 +92,7 @@ fn main() {
   window.press("s", "the file now holds another sign")
   window.press("\x1b[C", "Arriving MON 9:30AM")
   if io.read_text("sign.txt") != other { panic("an s that was typed ahead replaced a sign") }
+  _ = tasks.sleep(1s)  // She reads the warning.
   window.press("s", "(saved)")
   window.quit()
   if io.read_text("sign.txt") != saved { panic("an s after the warning didn't save her sign") }

@@ -15,11 +15,12 @@ pub fn width(zoom: Size) -> Size { margin + slots_per_day * zoom }
 
 // The letter is also the key that paints the rule.
 pub table look(rule: Rule) -> (Str, Style) {
-  :no_parking => ("N", Style { color: :numbered(231), background: :numbered(160) })
-  :loading(_) => ("L", Style { color: :numbered(16), background: :numbered(220) })
-  :paid(_)    => ("P", Style { color: :numbered(231), background: :numbered(28) })
-  :permit     => ("R", Style { color: :numbered(231), background: :numbered(26) })
-  :free       => ("·", Style { dim: true })
+  :no_parking      => ("N", Style { color: :numbered(231), background: :numbered(160) })
+  :loading(_)      => ("L", Style { color: :numbered(16), background: :numbered(220) })
+  :paid(_)         => ("P", Style { color: :numbered(231), background: :numbered(28) })
+  :time_limited(_) => ("W", Style { color: :numbered(16), background: :numbered(116) })
+  :permit          => ("R", Style { color: :numbered(231), background: :numbered(26) })
+  :free            => ("·", Style { dim: true })
 }
 
 pub fn draw(edit frame: Frame, week: Week, cursor: Slot, marked: SlotSet, zoom: Size) {

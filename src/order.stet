@@ -24,7 +24,8 @@ spec fn place(rule: Rule) -> Int {
     :loading(limit) => 10 + place_of_limit(limit)
     :permit => 20
     :paid(limit) => 30 + place_of_limit(limit)
-    :free => 40
+    :time_limited(limit) => 40 + place_of_limit(limit)
+    :free => 50
   }
 }
 

@@ -2,7 +2,9 @@
 import random
 import ./cover { cover }
 import ./reading
-import ./samples { Block, Stroke, half_hours, noise, ordinary_curb, painted_with, week_of }
+import ./samples {
+  Block, Stroke, downtown_rules, half_hours, noise, ordinary_curb, painted_with, week_of,
+}
 import ./sign { Sign }
 import ./slot_set { SlotSet }
 import ./week { all_rules }
@@ -25,6 +27,12 @@ const strictest_first: List<Text> = [
   "3 HR PAID PARKING",
   "4 HR PAID PARKING",
   "PAID PARKING",
+  "15 MIN PARKING",
+  "30 MIN PARKING",
+  "1 HR PARKING",
+  "2 HR PARKING",
+  "3 HR PARKING",
+  "4 HR PARKING",
   "FREE PARKING",
 ]
 
@@ -106,7 +114,8 @@ fn expect_best_order(sign: Sign) {
 }
 
 test "on an ordinary curb, no rule stands below a milder one without need" {
-  for seed in 0..u64(300) { expect_best_order(Sign(ordinary_curb(seed))) }
+  rules = each(downtown_rules, all_rules)
+  for seed in 0..u64(300) { expect_best_order(Sign(ordinary_curb(seed, rules))) }
 }
 
 test "on any grid of a few periods, no rule stands below a milder one without need" (
@@ -150,7 +159,7 @@ test "any painted grid leaves the order only to save a line" (strokes: List<Stro
 
 test "a grid of noise leaves the order only to save a line" {
   for seed in 0..u64(5) {
-    for rules in [all_rules[..3], all_rules[12..], all_rules[..]] {
+    for rules in [all_rules[..3], downtown_rules[12..], downtown_rules[..], all_rules[..]] {
       expect_in_order(Sign(noise(seed, rules)))
     }
   }

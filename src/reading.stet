@@ -2,11 +2,12 @@
 // it has its own names for rules and days, and works out times from the words alone. Don't share
 // those with the writer, or one slip would change both.
 import ./week {
-  Day, Limit, Rule, Slot, Week, days_per_week, slots_per_day, slots_per_week, wrap_slot,
+  Day, Limit, Rule, SetLimit, Slot, Week, days_per_week, slots_per_day, slots_per_week, wrap_slot,
 }
 
 pub table Problem | message: LogLine {
   bad_rule        | "expected a rule and a colon, such as NO PARKING:"
+  no_limit        | "PARKING needs a time limit, such as 2 HR PARKING"
   bad_days        | "expected days, such as MON-FRI"
   bad_times       | "expected a start and a later end, on the hour or half hour, such as 9AM-5:30PM"
   contradiction   | "it contradicts a line above it"
@@ -33,7 +34,7 @@ pub fn read_sign(text: Str) -> Week {
 
 fn post_line(edit posted: [Rule?; slots_per_week], line: Str) {
   (heading, some(rest)) = line.cut(':') else fail Problem.bad_rule
-  rule = read_rule(heading) else fail Problem.bad_rule
+  rule = read_rule(heading)
   when = rest.trim()
   gives_way = when == "ALL OTHER TIMES" or when.ends_with(" (EXCEPT AS ABOVE)")
   for slot in read_period(when.trim_suffix(" (EXCEPT AS ABOVE)")) {
@@ -44,17 +45,23 @@ fn post_line(edit posted: [Rule?; slots_per_week], line: Str) {
   }
 }
 
-fn read_rule(heading: Str) -> Rule? {
-  if heading.strip_suffix("LOADING ONLY") is some(limit) { return :loading(try read_limit(limit)) }
-  if heading.strip_suffix("PAID PARKING") is some(limit) { return :paid(try read_limit(limit)) }
+fn read_rule(heading: Str) -> Rule {
+  if limit_before("LOADING ONLY", heading) is some(limit) { return :loading(limit) }
+  if limit_before("PAID PARKING", heading) is some(limit) { return :paid(limit) }
+  if limit_before("PARKING", heading) is some(limit) {
+    return :time_limited(SetLimit.of(limit) else fail Problem.no_limit)
+  }
 
   match heading {
     "NO PARKING" => :no_parking
     "PERMIT ONLY" => :permit
     "FREE PARKING" => :free
-    else => none
+    else => fail Problem.bad_rule
   }
 }
+
+// It's none unless the heading is this kind of rule, by itself or after a limit.
+fn limit_before(kind: Str, heading: Str) -> Limit? { read_limit(try heading.strip_suffix(kind)) }
 
 // Takes all that comes before the kind of rule, including the space.
 table read_limit(words: Str) -> Limit? {

@@ -67,16 +67,21 @@ test "every rule's heading reads back" {
   expect read_rule(rule.heading()) == rule
 }
 
-test "only loading and paid parking may have a limit, which is a word of its own" {
+test "only loading, paid and time-limited parking may have a limit, which is a word of its own" {
   heading = each(
     "2 HR NO PARKING",
     "1 HR PERMIT ONLY",
     "2 HRPAID PARKING",
     "UNPAID PARKING",
     "NO LIMIT PAID PARKING",
+    "NO LIMIT PARKING",
+    "2 HRPARKING",
+    "2 HR FREE PARKING",
   )
   expect problem_in("{heading}: AT ALL TIMES") == :bad_rule
 }
+
+expect problem_in("PARKING: MON, 8AM-6PM") == :no_limit
 
 test "every set of days reads back" {
   for bits in 1..128 {

@@ -67,9 +67,10 @@ test "approving makes the changes on the screen and no others, on any grid" (
 }
 
 test "approving makes the changes on the screen and no others, on ordinary curbs" {
+  rules = each(samples.downtown_rules, all_rules)
   var approved = 0
   for seed in 0..u64(20) {
-    approved += approve_each(with_a_slip(ordinary_curb(seed), seed + 1000))
+    approved += approve_each(with_a_slip(ordinary_curb(seed, rules), seed + 1000))
   }
 
   expect approved >= 15

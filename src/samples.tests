@@ -46,10 +46,13 @@ pub fn painted_with(strokes: [Stroke]) -> Week {
   painted
 }
 
+// Some tests name a curb by its seed, so a new rule must stay out of the list that those draw from.
+pub const downtown_rules = all_rules.filter(rule => rule is not :time_limited(_))
+
 // A curb such as an officer might paint: a few blocks on the usual days, which often overlap, and
 // sometimes one rule underneath them all.
-pub fn ordinary_curb(seed: u64) -> Week {
-  rules = all_rules + List.filled(4, Rule.no_parking) + List.filled(2, Rule.permit)
+pub fn ordinary_curb(seed: u64, choices: [Rule] = downtown_rules) -> Week {
+  rules = choices + List.filled(4, Rule.no_parking) + List.filled(2, Rule.permit)
   spans = [(mon, fri), (mon, fri), (mon, sat), (mon, sun), (sat, sun), (wed, wed)]
   var generator = random.new(seed), blocks = List<Block>()
   if generator.below(3) == 0 {

@@ -145,9 +145,10 @@ test "a short period that some days lack is repeated on them" {
 // miss one, and the seeds are fixed so that this fails only if it gets worse.
 test "the lines that a slip costs an ordinary curb are offered back" {
   set_time_limit(120s)
+  rules = each(samples.downtown_rules, week.all_rules)
   var costly_slips = 0
   for seed in 0..u64(150) {
-    curb = ordinary_curb(seed)
+    curb = ordinary_curb(seed, rules)
     (tidy, slipped) = (Sign(curb), Sign(with_a_slip(curb, seed + 1000)))
     if slipped.line_count() <= tidy.line_count() { continue }
 

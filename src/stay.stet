@@ -1,6 +1,6 @@
 // How long a driver who arrives at a given minute may stay.
 import ./week {
-  Minute, Rule, Week, longest_limit, minutes_per_slot, minutes_per_week, slots_per_week,
+  Limit, Minute, Rule, Week, longest_limit, minutes_per_slot, minutes_per_week, slots_per_week,
 }
 
 pub table Driver | title: Str {
@@ -11,11 +11,12 @@ pub table Driver | title: Str {
 }
 
 pub table may_use(driver: Driver, rule: Rule) -> Bool {
-  _              | :free       => true
-  :paying        | :paid(_)    => true
-  :permit_holder | :permit     => true
-  :delivery      | :loading(_) => true
-  _              | _           => false
+  _              | :free            => true
+  _              | :time_limited(_) => true
+  :paying        | :paid(_)         => true
+  :permit_holder | :permit          => true
+  :delivery      | :loading(_)      => true
+  _              | _                => false
 }
 
 // The first minute at which the vehicle may not be there, and the rule that's in force then.
@@ -87,7 +88,7 @@ spec fn is_lawful(week: Week, driver: Driver, arrival: Int, minute: Int) -> Bool
 // proof. Don't merge them with the code.
 spec fn is_welcome(driver: Driver, rule: Rule) -> Bool {
   match rule {
-    :free => true
+    :free | :time_limited(_) => true
     :no_parking => false
     :loading(_) => driver == :delivery
     :permit => driver == :permit_holder
@@ -96,7 +97,14 @@ spec fn is_welcome(driver: Driver, rule: Rule) -> Bool {
 }
 
 spec fn minutes_allowed(rule: Rule) -> Int? {
-  (:loading(limit) | :paid(limit)) = rule else return none
+  match rule {
+    :free | :no_parking | :permit => none
+    :loading(limit) | :paid(limit) => minutes_in(limit)
+    :time_limited(limit) => minutes_in(limit)
+  }
+}
+
+spec fn minutes_in(limit: Limit) -> Int? {
   match limit {
     :unlimited => none
     :quarter_hour => 60 / 4

@@ -63,3 +63,19 @@ test "a permit holder may stay on a curb that's only ever free or for permits" {
   expect due(nights, :permit_holder, at(mon, 23)) is none
   expect due(nights, :paying, at(sun, 6)) == at(sun, 22)
 }
+
+test "anyone may use time-limited parking, up to its limit" {
+  street = week_of([hours(:time_limited(:two_hours), mon, fri, 8, 18)])
+  driver = each(Driver.all)
+  expect due(street, driver, at(mon, 15, 59)) == at(mon, 17, 59)
+  expect due(street, driver, at(mon, 16)) == at(tue, 10)
+}
+
+test "a limit starts again where paying ends, even if it's as long" {
+  both = week_of([
+    hours(:paid(:two_hours), mon, mon, 8, 12),
+    hours(:time_limited(:two_hours), mon, mon, 12, 18),
+  ])
+
+  expect due(both, :paying, at(mon, 11)) == at(mon, 14)
+}

@@ -123,9 +123,10 @@ test "the screen tells each driver the proved time, on any grid" (
 }
 
 test "the screen tells each driver the proved time, all through an ordinary curb's week" {
+  rules = each(samples.downtown_rules, week.all_rules)
   for seed in 0..12 {
     arrivals: List<Minute> = List.filled_by(20, step => (seed * 37 + step * 503) % 10_080)
-    expect_told_the_truth(ordinary_curb(u64(seed)), arrivals)
+    expect_told_the_truth(ordinary_curb(u64(seed), rules), arrivals)
   }
 }
 

@@ -70,6 +70,7 @@ test "each cell of the grid shows its own half hour" (strokes: List<Stroke>) {
         :loading(_) => 'L'
         :permit => 'R'
         :paid(_) => 'P'
+        :time_limited(_) => 'W'
         :free => '·'
       }
 

@@ -16,7 +16,7 @@ pub type Minute = Int where 0 <= it < minutes_per_week
 pub const longest_limit = 240
 pub type LimitMinutes = Int where 1 <= it <= longest_limit
 
-// How long one vehicle may stay in a paid or a loading period.
+// How long one vehicle may stay in a loading, a paid or a time-limited period.
 pub table Limit | minutes: LimitMinutes? | label: Str {
   unlimited     | none                   | "NO LIMIT"
   quarter_hour  | 15                     | "15 MIN"
@@ -27,18 +27,23 @@ pub table Limit | minutes: LimitMinutes? | label: Str {
   four_hours    | 240                    | "4 HR"
 }
 
-pub type Rule = free | no_parking | loading(Limit) | permit | paid(Limit)
+// Time-limited parking with no limit would just be free.
+pub type SetLimit = Limit where it != :unlimited
+
+pub type Rule = free | no_parking | loading(Limit) | permit | paid(Limit) | time_limited(SetLimit)
 
 // Every rule. This order breaks ties in the search for few lines, and `rank` gives a sign's order.
 pub const all_rules: List<Rule> = [Rule.no_parking]
   + Limit.all.map(limit => Rule.loading(limit))
   + [Rule.permit]
   + Limit.all.map(limit => Rule.paid(limit))
+  + Limit.all.filter_map(limit => SetLimit.of(limit)).map(limit => Rule.time_limited(limit))
   + [Rule.free]
 
 pub fn Rule.limit(self) -> Limit {
   match self {
     :loading(limit) | :paid(limit) => limit
+    :time_limited(limit) => limit
     :free | :no_parking | :permit => :unlimited
   }
 }
@@ -50,7 +55,8 @@ pub fn Rule.rank(self) -> (Int, Int) {
     :loading(_) => 1
     :permit => 2
     :paid(_) => 3
-    :free => 4
+    :time_limited(_) => 4
+    :free => 5
   }
 
   (kind, if @limit().minutes is some(minutes) { minutes } else { Int.max_value() })
@@ -64,6 +70,7 @@ pub fn Rule.heading(self) -> Text {
     :loading(_) => "LOADING ONLY"
     :permit => "PERMIT ONLY"
     :paid(_) => "PAID PARKING"
+    :time_limited(_) => "PARKING"
   }
 
   if @limit() == :unlimited { kind } else { "{@limit().label} {kind}" }

@@ -7,6 +7,7 @@ test "no two rules have the same heading" {
 }
 
 expect Rule.paid(:two_hours).heading() == "2 HR PAID PARKING"
+expect Rule.time_limited(:two_hours).heading() == "2 HR PARKING"
 expect Rule.loading(:unlimited).heading() == "LOADING ONLY"
 
 test "Sunday runs into Monday" {

@@ -32,7 +32,8 @@ Tip: changing SAT, 9AM-9:30AM saves 1 line. v to view
 | `+` `-` | Move the arrival by a minute |
 | Space | Begin a block, which moving then extends. Go right past midnight for a night, and down to repeat it. Esc drops it |
 | `n` `l` `p` `r` `f` | Paint the block or the half hour as no parking, loading, paid, resident permit or free |
-| `t` | Choose the time limit for the loading and paid periods that you paint next |
+| `w` | Paint it as time-limited parking, which anyone may use without paying. It needs a limit |
+| `t` | Choose the time limit for the loading, paid and time-limited periods that you paint next |
 | `v` | View a suggestion, or the next one. `y` approves it, and Esc keeps the rules as they are |
 | `u` | Undo |
 | PgUp, PgDn | Scroll a long sign |

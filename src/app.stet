@@ -2,15 +2,17 @@
 import ./cursor { Cursor, Move }
 import ./sign { Sign }
 import ./simplify { Suggestion }
-import ./week { Limit, Rule, Slot, Week, slots_per_week }
+import ./week { Limit, Rule, SetLimit, Slot, Week, slots_per_week }
 
-pub type Brush = no_parking | loading | paid | permit | free
+pub type Brush = no_parking | loading | paid | time_limited | permit | free
 
-pub fn Brush.rule(self, limit: Limit) -> Rule {
+// It's none if the brush needs a limit and has none.
+pub fn Brush.rule(self, limit: Limit) -> Rule? {
   match self {
     :no_parking => :no_parking
     :loading => :loading(limit)
     :paid => :paid(limit)
+    :time_limited => :time_limited(try SetLimit.of(limit))
     :permit => :permit
     :free => :free
   }
@@ -26,6 +28,8 @@ pub type Command =
   | review   // Shows the first suggestion, or the next.
   | approve  // Makes the change that's being shown.
 
+pub type Refusal = no_limit_chosen
+
 const monday_morning = 9 * 60
 
 pub type App {
@@ -34,8 +38,10 @@ pub type App {
   // The position of the suggestion that's being shown for approval.
   pub readonly reviewing: Size? = none,
   pub readonly cursor: Cursor = Cursor(monday_morning),
-  // The limit for the next paid or loading period that's painted.
+  // The limit for the next loading, paid or time-limited period that's painted.
   pub readonly limit: Limit = :unlimited,
+  // Why the latest command painted nothing.
+  pub readonly refusal: Refusal? = none,
   // Earlier grids, the latest last. The state is copied for each key, so they're shared.
   history: List<Frozen<Week>> = [],
 }
@@ -62,12 +68,11 @@ pub fn App.apply(edit self, command: Command) {
 
   // Painting sets the selected half hours, and simplifies nothing else along the way.
   claim if old @reviewing is none and command is :paint(brush) {
-    is_painted(
-      old @sign.week,
-      (old @cursor).selection().slots(),
-      brush.rule(old @limit),
-      @sign.week,
-    )
+    if brush.rule(old @limit) is some(rule) {
+      is_painted(old @sign.week, (old @cursor).selection().slots(), rule, @sign.week)
+    } else {
+      @sign == old @sign and @cursor == old @cursor and @refusal == :no_limit_chosen
+    }
   }
 
   // Undo gives back the grid from before the latest change that hasn't been undone. Every change is
@@ -86,6 +91,7 @@ pub fn App.apply(edit self, command: Command) {
       and @history[old @history.size] == old @sign.week
   }
 
+  @refusal = none
   if @reviewing is some(index) {
     match command {
       :approve => @change_to(@suggestions[index].after.week)
@@ -106,7 +112,11 @@ pub fn App.apply(edit self, command: Command) {
     }
     :cancel => @cursor.drop_block()
     :next_limit => @limit = Limit.all[(Int(@limit) + 1) % Limit.all.size]
-    :paint(brush) => @paint(brush.rule(@limit))
+    :paint(brush) => if brush.rule(@limit) is some(rule) {
+      @paint(rule)
+    } else {
+      @refusal = :no_limit_chosen
+    }
     :undo => @undo()
     :review => if not @suggestions.is_empty() { @reviewing = 0 }
     :approve => {}

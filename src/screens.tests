@@ -7,6 +7,13 @@ import ./sighting
 import ./view
 import ./week { Week }
 
+pub const left = "\x1b[D"
+pub const right = "\x1b[C"
+pub const up = "\x1b[A"
+pub const down = "\x1b[B"
+pub const home = "\x1b[H"
+pub const end = "\x1b[F"
+
 pub fn state_with(week: Week) -> view.State { view.State { document: Document("sign.txt", week) } }
 
 // She waits for the screen before each `y`, as she has to.

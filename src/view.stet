@@ -2,7 +2,7 @@
 import io
 import extra/term_ui as ui
 import extra/tui { Key, Run, Style }
-import ./app { App, Brush, Command }
+import ./app { App, Brush, Command, Refusal }
 import ./document { Document }
 import ./grid_view
 import ./review_view
@@ -10,7 +10,7 @@ import ./sighting { Sighting, unseen }
 import ./sign { Sign }
 import ./slot_set { SlotSet }
 import ./stay_view
-import ./week { Week }
+import ./week { Rule, Week }
 import ./wording
 
 const legend_width = 24
@@ -44,17 +44,24 @@ table command_for(key: Key) -> Command? {
   :char('n')               => :paint(:no_parking)
   :char('l')               => :paint(:loading)
   :char('p')               => :paint(:paid)
+  :char('w')               => :paint(:time_limited)
   :char('r')               => :paint(:permit)
   :char('f')               => :paint(:free)
   else                     => none
 }
 
-table brush_help(brush: Brush) -> (Str, Str) {
-  :no_parking => ("n", "No parking")
-  :loading    => ("l", "Loading")
-  :paid       => ("p", "Paid")
-  :permit     => ("r", "Resident permit")
-  :free       => ("f", "Free")
+// Its key, its name, and a rule that looks like those that it paints.
+table brush_help(brush: Brush) -> (Str, Str, Rule) {
+  :no_parking   => ("n", "No parking", :no_parking)
+  :loading      => ("l", "Loading", :loading(:unlimited))
+  :paid         => ("p", "Paid", :paid(:unlimited))
+  :time_limited => ("w", "Time-limited", :time_limited(:two_hours))
+  :permit       => ("r", "Resident permit", :permit)
+  :free         => ("f", "Free", :free)
+}
+
+table refusal_text(refusal: Refusal) -> Str {
+  :no_limit_chosen => "Nothing painted: choose a limit with t, and then press w."
 }
 
 // This runs several times for each key, so it changes the state only inside a handler.
@@ -190,16 +197,18 @@ fn grid_and_legend(app: App, week: Week, marked: SlotSet, columns: Size) {
   })
 }
 
+// It has only as many rows as the grid.
 fn legend(app: App) {
-  ui.label("Paint with", style: dim)
   for brush in Brush.all {
-    (key, title) = brush_help(brush)
-    style = Style { ..grid_view.look(brush.rule(:unlimited)).1, dim: false }
+    (key, title, sample) = brush_help(brush)
+    style = Style { ..grid_view.look(sample).1, dim: false }
     ui.styled_text([Run { text: " {key} ", style }, Run { text: " {title}" }], wraps: false)
   }
 
-  ui.label(" t  Time limit for l, p")
-  ui.label("    {app.limit.label}", style: bold)
+  ui.styled_text(
+    [Run { text: " t  Time limit: " }, Run { text: app.limit.label, style: bold }],
+    wraps: false,
+  )
 }
 
 fn sign_lines(title: Str, sign: Sign) {
@@ -228,7 +237,9 @@ fn heading(title: Str) {
 }
 
 fn help(app: App) {
-  if app.cursor.is_selecting() {
+  if app.refusal is some(refusal) {
+    ui.label(refusal_text(refusal), style: Style { color: :red, bold: true })
+  } else if app.cursor.is_selecting() {
     ui.label("Selected {wording.period_text(app.cursor.selection())}. Paint it, or Esc to cancel.")
   } else {
     ui.label(

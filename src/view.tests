@@ -2,16 +2,9 @@
 import io
 import system { FakeDisk }
 import ./samples { Stroke, painted_with }
-import ./screens { press, render, row, sign_on, state_with }
+import ./screens { down, end, home, left, press, render, right, row, sign_on, state_with, up }
 
 with Fs, Disk, FileInfo = FakeDisk.new()
-
-const left = "\x1b[D"
-const right = "\x1b[C"
-const up = "\x1b[A"
-const down = "\x1b[B"
-const home = "\x1b[H"
-const end = "\x1b[F"
 
 // Selects Monday to Friday, from 9AM to 6PM.
 const working_hours = " " + right.repeat(17) + down.repeat(4)
@@ -47,7 +40,7 @@ test "a block is painted with the chosen limit" {
   expect screen.contains("Sign: 1 line") and screen.contains("2 HR PAID PARKING: MON-FRI, 9AM-6PM")
 }
 
-test "t goes round the limits, which only loading and paid periods take" {
+test "t goes round the limits, which no parking and permit periods don't take" {
   presses = each(0..=7)
   limit = ["", "15 MIN ", "30 MIN ", "1 HR ", "2 HR ", "3 HR ", "4 HR ", ""][presses]
   expect sign_on(screen_after("{"t".repeat(presses)}n{right}l{right}r{right}p")).lines() == [
@@ -203,6 +196,7 @@ test "no keys crash it, and a save holds the sign that's shown" (choices: List<u
     "n",
     "l",
     "p",
+    "w",
     "r",
     "f",
     "u",

@@ -11,8 +11,8 @@ pub fn Brush.rule(self, limit: Limit) -> Rule? {
   match self {
     :no_parking => :no_parking
     :loading => :loading(limit)
-    :paid => :paid(limit)
-    :time_limited => :time_limited(try SetLimit.of(limit))
+    :paid => :paid(limit, :not_exempt)
+    :time_limited => :time_limited(try SetLimit.of(limit), :not_exempt)
     :permit => :permit
     :free => :free
   }

@@ -8,7 +8,7 @@ fn paid_periods(blocks: [Block]) -> List<Text> {
   cover(needed, allowed).map(period => period_text(period))
 }
 
-const paid = week.Rule.paid(:unlimited)
+const paid = week.Rule.paid(:unlimited, :not_exempt)
 
 test "days with the same hours share a period" {
   expect paid_periods([]).is_empty()

@@ -13,14 +13,20 @@ pub const height = 1 + days_per_week
 // The columns that it takes, if each half hour is `zoom` columns wide.
 pub fn width(zoom: Size) -> Size { margin + slots_per_day * zoom }
 
+// A rule that exempts permits has a small letter.
+pub fn look(rule: Rule) -> (Text, Style) {
+  (letter, style) = look_of_kind(rule)
+  (if rule.is_exempt() { letter.lower_ascii() } else { letter }, style)
+}
+
 // The letter is also the key that paints the rule.
-pub table look(rule: Rule) -> (Str, Style) {
-  :no_parking      => ("N", Style { color: :numbered(231), background: :numbered(160) })
-  :loading(_)      => ("L", Style { color: :numbered(16), background: :numbered(220) })
-  :paid(_)         => ("P", Style { color: :numbered(231), background: :numbered(28) })
-  :time_limited(_) => ("W", Style { color: :numbered(16), background: :numbered(116) })
-  :permit          => ("R", Style { color: :numbered(231), background: :numbered(26) })
-  :free            => ("·", Style { dim: true })
+table look_of_kind(rule: Rule) -> (Str, Style) {
+  :no_parking         => ("N", Style { color: :numbered(231), background: :numbered(160) })
+  :loading(_)         => ("L", Style { color: :numbered(16), background: :numbered(220) })
+  :paid(_, _)         => ("P", Style { color: :numbered(231), background: :numbered(28) })
+  :time_limited(_, _) => ("W", Style { color: :numbered(16), background: :numbered(116) })
+  :permit             => ("R", Style { color: :numbered(231), background: :numbered(26) })
+  :free               => ("·", Style { dim: true })
 }
 
 pub fn draw(edit frame: Frame, week: Week, cursor: Slot, marked: SlotSet, zoom: Size) {

@@ -99,7 +99,7 @@ fn Draft.stricter_stack(self) -> List<Statement>? {
 }
 
 // A sign is easier to read if its stricter rules are higher, and then if it has less to read.
-fn effort(lines: [Statement]) -> (List<(Int, Int)>, Int, Int) {
+fn effort(lines: [Statement]) -> (List<(Int, Int, Bool)>, Int, Int) {
   var ranks = lines.map(line => line.rule.rank())
   ranks.dedup()
   (ranks, lines.size, lines.sum(line => wording.statement_text(line).size))

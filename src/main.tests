@@ -123,6 +123,41 @@ test "a file that isn't a sign is left alone" {
   expect Log.lines.any(line => line.contains("isn't a sign: line 2: expected a rule"))
 }
 
+test "a file that misuses an exemption or a limit is refused, with the line and the reason" {
+  exemption = "only paid or time-limited parking can have PERMITS EXEMPT"
+  (line, reason) = each(
+    ("NO PARKING, PERMITS EXEMPT: MON, 8AM-6PM", exemption),
+    ("30 MIN LOADING ONLY, PERMITS EXEMPT: MON, 8AM-6PM", exemption),
+    ("FREE PARKING, PERMITS EXEMPT: MON, 8AM-6PM", exemption),
+    ("PARKING: MON, 8AM-6PM", "PARKING needs a time limit, such as 2 HR PARKING"),
+    ("PAID PARKING, PERMITS EXEMPT: SAT, 9AM-NOON", "it contradicts a line above it"),
+  )
+
+  Fs.files["sign.txt"] = copy "PAID PARKING: SAT, 9AM-6PM\n{line}\n".bytes
+  expect run_with("q") == 1
+  expect Log.lines == ["curbsign: sign.txt isn't a sign: line 2: {reason}"]
+}
+
+test "an exemption alone makes another sign, and an s soon after the warning leaves it" {
+  run_as_written()
+  by_hand = "PAID PARKING, PERMITS EXEMPT: MON-FRI, 9AM-6PM\n"
+  Fs.files["sign.txt"] = copy "PAID PARKING: MON-FRI, 9AM-6PM\n".bytes
+  for (at, keys) in [(2s, "ns"), (2.2s, "s"), (3.2s, "s"), (4s, "q")] { Stdin.after(at, keys) }
+  (exit_code, _) = tasks.all(
+    () => main(),
+    () => {
+      _ = tasks.sleep(1s)
+      Fs.files["sign.txt"] = copy by_hand.bytes
+      _ = tasks.sleep(2s)
+      expect Fs.files["sign.txt"] == by_hand and Stdout.out.contains("now holds another sign")
+    },
+  )
+
+  expect exit_code == 0
+    and Fs.files["sign.txt"]
+      == "NO PARKING: MON, 9AM-9:30AM\nPAID PARKING: MON-FRI, 9AM-6PM (EXCEPT AS ABOVE)\n"
+}
+
 test "a file that isn't text is left alone" {
   Fs.files["sign.txt"] = [0xff]
   expect run_with("nsq") == 1 and Fs.files["sign.txt"] == [0xff]

@@ -1,6 +1,6 @@
 // The order of a sign's lines. A driver reads from the top, so the strictest rule belongs there.
 import ./statement { Statement }
-import ./week { Limit, Rule, Week }
+import ./week { Limit, Permits, Rule, Week }
 
 // The spec functions say the rule apart from the code below and from `Rule.rank`. Don't merge them.
 pub spec fn has_no_misplaced_rule(lines: [Statement], week: Week) -> Bool {
@@ -21,12 +21,16 @@ spec fn makes_exception(line: Statement, rule: Rule, week: Week) -> Bool {
 spec fn place(rule: Rule) -> Int {
   match rule {
     :no_parking => 0
-    :loading(limit) => 10 + place_of_limit(limit)
-    :permit => 20
-    :paid(limit) => 30 + place_of_limit(limit)
-    :time_limited(limit) => 40 + place_of_limit(limit)
-    :free => 50
+    :loading(limit) => 100 + 10 * place_of_limit(limit)
+    :permit => 200
+    :paid(limit, permits) => 300 + 10 * place_of_limit(limit) + place_of_permits(permits)
+    :time_limited(limit, permits) => 400 + 10 * place_of_limit(limit) + place_of_permits(permits)
+    :free => 500
   }
+}
+
+spec fn place_of_permits(permits: Permits) -> Int {
+  if permits == :exempt { 1 } else { 0 }
 }
 
 spec fn place_of_limit(limit: Limit) -> Int {

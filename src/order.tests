@@ -21,18 +21,31 @@ const strictest_first: List<Text> = [
   "LOADING ONLY",
   "PERMIT ONLY",
   "15 MIN PAID PARKING",
+  "15 MIN PAID PARKING, PERMITS EXEMPT",
   "30 MIN PAID PARKING",
+  "30 MIN PAID PARKING, PERMITS EXEMPT",
   "1 HR PAID PARKING",
+  "1 HR PAID PARKING, PERMITS EXEMPT",
   "2 HR PAID PARKING",
+  "2 HR PAID PARKING, PERMITS EXEMPT",
   "3 HR PAID PARKING",
+  "3 HR PAID PARKING, PERMITS EXEMPT",
   "4 HR PAID PARKING",
+  "4 HR PAID PARKING, PERMITS EXEMPT",
   "PAID PARKING",
+  "PAID PARKING, PERMITS EXEMPT",
   "15 MIN PARKING",
+  "15 MIN PARKING, PERMITS EXEMPT",
   "30 MIN PARKING",
+  "30 MIN PARKING, PERMITS EXEMPT",
   "1 HR PARKING",
+  "1 HR PARKING, PERMITS EXEMPT",
   "2 HR PARKING",
+  "2 HR PARKING, PERMITS EXEMPT",
   "3 HR PARKING",
+  "3 HR PARKING, PERMITS EXEMPT",
   "4 HR PARKING",
+  "4 HR PARKING, PERMITS EXEMPT",
   "FREE PARKING",
 ]
 

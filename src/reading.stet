@@ -2,12 +2,14 @@
 // it has its own names for rules and days, and works out times from the words alone. Don't share
 // those with the writer, or one slip would change both.
 import ./week {
-  Day, Limit, Rule, SetLimit, Slot, Week, days_per_week, slots_per_day, slots_per_week, wrap_slot,
+  Day, Limit, Permits, Rule, SetLimit, Slot, Week, days_per_week, slots_per_day, slots_per_week,
+  wrap_slot,
 }
 
 pub table Problem | message: LogLine {
   bad_rule        | "expected a rule and a colon, such as NO PARKING:"
   no_limit        | "PARKING needs a time limit, such as 2 HR PARKING"
+  bad_exemption   | "only paid or time-limited parking can have PERMITS EXEMPT"
   bad_days        | "expected days, such as MON-FRI"
   bad_times       | "expected a start and a later end, on the hour or half hour, such as 9AM-5:30PM"
   contradiction   | "it contradicts a line above it"
@@ -46,13 +48,22 @@ fn post_line(edit posted: [Rule?; slots_per_week], line: Str) {
 }
 
 fn read_rule(heading: Str) -> Rule {
-  if limit_before("LOADING ONLY", heading) is some(limit) { return :loading(limit) }
-  if limit_before("PAID PARKING", heading) is some(limit) { return :paid(limit) }
-  if limit_before("PARKING", heading) is some(limit) {
-    return :time_limited(SetLimit.of(limit) else fail Problem.no_limit)
+  name = heading.trim_suffix(", PERMITS EXEMPT")
+  permits: Permits = if name == heading { :not_exempt } else { :exempt }
+  if limit_before("PAID PARKING", name) is some(limit) { return :paid(limit, permits) }
+  if limit_before("PARKING", name) is some(limit) {
+    return :time_limited(SetLimit.of(limit) else fail Problem.no_limit, permits)
   }
 
-  match heading {
+  rule = read_other_rule(name)
+  if permits == :exempt { fail Problem.bad_exemption }
+  rule
+}
+
+fn read_other_rule(name: Str) -> Rule {
+  if limit_before("LOADING ONLY", name) is some(limit) { return :loading(limit) }
+
+  match name {
     "NO PARKING" => :no_parking
     "PERMIT ONLY" => :permit
     "FREE PARKING" => :free

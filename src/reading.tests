@@ -15,7 +15,7 @@ test "it reads days, times and exceptions" {
   expect read_sign(sign) == week_of([
     hours(:permit, mon, sun, 0, 24),
     hours(:free, sun, sun, 12, 13),
-    hours(:paid(:two_hours), mon, sat, 9, 20),
+    hours(:paid(:two_hours, :not_exempt), mon, sat, 9, 20),
     half_hours(:no_parking, mon, tue, 32, 37),
     half_hours(:no_parking, thu, fri, 32, 37),
   ])
@@ -82,6 +82,15 @@ test "only loading, paid and time-limited parking may have a limit, which is a w
 }
 
 expect problem_in("PARKING: MON, 8AM-6PM") == :no_limit
+expect problem_in("PARKING, PERMITS EXEMPT: MON, 8AM-6PM") == :no_limit
+
+test "only paid and time-limited parking may exempt permits, and they say so once, at the end" {
+  other = each("NO PARKING", "LOADING ONLY", "1 HR LOADING ONLY", "PERMIT ONLY", "FREE PARKING")
+  expect problem_in("{other}, PERMITS EXEMPT: AT ALL TIMES") == :bad_exemption
+
+  garbled = each("PERMITS EXEMPT", "PAID PARKING, PERMITS EXEMPT, PERMITS EXEMPT", "PAID PARKING,")
+  expect problem_in("{garbled}: AT ALL TIMES") == :bad_rule
+}
 
 test "every set of days reads back" {
   for bits in 1..128 {

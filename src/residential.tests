@@ -8,6 +8,7 @@ import ./view
 with Fs, Disk, FileInfo, FileControl = FakeDisk.new()
 
 const everyone: List<Text> = ["Not paying", "Paying", "Permit holder", "Delivery"]
+const the_others: List<Text> = ["Not paying", "Paying", "Delivery"]
 
 type Editor { state: view.State }
 
@@ -63,4 +64,56 @@ test "all four drivers are held to the limit" {
 
   var editor = Editor("2 HR PARKING: MON-FRI, 8AM-6PM")
   expect_rows(editor.arrive(arrival), everyone, told)
+}
+
+test "a limit runs on where an exemption ends, but for a permit holder it starts there" {
+  evening = "2 HR PARKING, PERMITS EXEMPT: SUN, 6PM-MIDNIGHT"
+  var editor = Editor("2 HR PARKING: MON, 12AM-6AM\n{evening}")
+  screen = editor.arrive("SUN 11PM")
+  expect_rows(screen, the_others, "Leave by MON 1AM 2h 2 HR limit is up")
+  expect_rows(screen, ["Permit holder"], "Leave by MON 2AM 3h 2 HR limit is up")
+
+  editor = Editor("1 HR PAID PARKING: MON, 12AM-6AM\n{evening}")
+  paid = editor.arrive("SUN 11PM")
+  expect_rows(paid, ["Paying"], "Leave by MON 1AM 2h 1 HR limit is up")
+  expect_rows(
+    paid,
+    ["Not paying", "Permit holder", "Delivery"],
+    "Leave by SUN MIDNIGHT 1h 1 HR PAID PARKING begins",
+  )
+}
+
+const exempt_on_weekdays = """
+  1 HR PAID PARKING: SAT, 9AM-6PM
+  1 HR PAID PARKING, PERMITS EXEMPT: MON-FRI, 9AM-6PM
+  """
+
+test "an exemption from paying is for permit holders alone, and only where it's posted" {
+  var editor = Editor(exempt_on_weekdays)
+  _ = editor.press("s")
+  expect io.read_text("elm.txt") == "{exempt_on_weekdays}\n"
+
+  screen = editor.arrive("FRI 10AM")
+  expect_rows(screen, ["Not paying", "Delivery"], "May not park")
+  expect_rows(screen, ["Paying"], "Leave by FRI 11AM 1h 1 HR limit is up")
+  expect_rows(screen, ["Permit holder"], "Leave by SAT 9AM 23h 1 HR PAID PARKING begins")
+  expect_rows(
+    editor.arrive("MON 8AM"),
+    ["Not paying"],
+    "Leave by MON 9AM 1h 1 HR PAID PARKING begins",
+  )
+}
+
+test "the new rules are saved strictest first, however they were typed" {
+  sign = """
+    PERMIT ONLY: SAT, 8AM-6PM
+    4 HR PAID PARKING, PERMITS EXEMPT: FRI, 8AM-6PM
+    PAID PARKING: THU, 8AM-6PM
+    1 HR PARKING, PERMITS EXEMPT: WED, 8AM-6PM
+    2 HR PARKING: TUE, 8AM-6PM
+    2 HR PARKING, PERMITS EXEMPT: MON, 8AM-6PM
+    """
+  var editor = Editor(sign.lines().reversed().join("\n").lower_ascii())
+  _ = editor.press("s")
+  expect io.read_text("elm.txt") == "{sign}\n"
 }

@@ -47,7 +47,8 @@ pub fn painted_with(strokes: [Stroke]) -> Week {
 }
 
 // Some tests name a curb by its seed, so a new rule must stay out of the list that those draw from.
-pub const downtown_rules = all_rules.filter(rule => rule is not :time_limited(_))
+pub const downtown_rules =
+  all_rules.filter(rule => rule is not (:time_limited(_, _) | :paid(_, :exempt)))
 
 // A curb such as an officer might paint: a few blocks on the usual days, which often overlap, and
 // sometimes one rule underneath them all.

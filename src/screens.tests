@@ -75,7 +75,7 @@ pub fn time_named(time: Str) -> Int {
 pub fn sign_on(screen: Str) -> Text {
   var sign = ""
   for line in screen.lines() {
-    for letter in "NLPWR·".chars {
+    for letter in "NLPpWwR·".chars {
       if line.strip_prefix(" {letter}  ") is some(words) { sign.add("{words.trim()}\n") }
     }
   }

@@ -4,7 +4,7 @@ import ./samples {
 import ./slot_set { SlotSet }
 import ./week { Rule, Slot, all_rules }
 
-const paid = Rule.paid(:unlimited)
+const paid = Rule.paid(:unlimited, :not_exempt)
 
 fn lines_for(blocks: [Block]) -> List<Text> {
   Sign(week_of(blocks)).text.lines().map(line => copy line)
@@ -18,7 +18,7 @@ test "a free curb needs no sign, and one rule needs one line" {
 test "a high street, with the strictest rules first" {
   expect lines_for([
     hours(:permit, mon, sun, 22, 30),
-    hours(:paid(:two_hours), mon, sat, 9, 20),
+    hours(:paid(:two_hours, :not_exempt), mon, sat, 9, 20),
     hours(:loading(:half_hour), mon, fri, 7, 9),
     hours(:no_parking, mon, fri, 16, 18),
   ])
@@ -35,7 +35,7 @@ const evening_rush = hours(:no_parking, mon, fri, 16, 18)
 
 test "no parking stays on top, though it would take one line at the bottom" {
   expect lines_for([
-    hours(:paid(:two_hours), mon, sat, 8, 20),
+    hours(:paid(:two_hours, :not_exempt), mon, sat, 8, 20),
     hours(:permit, mon, fri, 20, 30),
     morning_rush,
     evening_rush,
@@ -48,7 +48,7 @@ test "no parking stays on top, though it would take one line at the bottom" {
     ]
 
   expect lines_for([
-    half_hours(:paid(:four_hours), mon, sat, 17, 38),
+    half_hours(:paid(:four_hours, :not_exempt), mon, sat, 17, 38),
     hours(:loading(:quarter_hour), mon, fri, 9, 11),
     morning_rush,
     evening_rush,
@@ -62,14 +62,16 @@ test "no parking stays on top, though it would take one line at the bottom" {
 }
 
 test "a limit comes before no limit" {
-  expect lines_for([hours(:paid(:two_hours), mon, sat, 8, 18), hours(paid, sun, sun, 10, 18)])
-    == ["2 HR PAID PARKING: MON-SAT, 8AM-6PM", "PAID PARKING: SUN, 10AM-6PM"]
+  expect lines_for([
+    hours(:paid(:two_hours, :not_exempt), mon, sat, 8, 18),
+    hours(paid, sun, sun, 10, 18),
+  ]) == ["2 HR PAID PARKING: MON-SAT, 8AM-6PM", "PAID PARKING: SUN, 10AM-6PM"]
 }
 
 test "when one rule goes last to save lines, the rest keep their order" {
   expect lines_for([
     hours(:permit, mon, sun, 0, 24),
-    hours(:paid(:two_hours), mon, sat, 8, 20),
+    hours(:paid(:two_hours, :not_exempt), mon, sat, 8, 20),
     hours(:loading(:half_hour), mon, fri, 9, 11),
     morning_rush,
     evening_rush,
@@ -85,7 +87,7 @@ test "when one rule goes last to save lines, the rest keep their order" {
 
 test "free time doesn't go above a rule just to save letters" {
   expect lines_for([
-    hours(:paid(:two_hours), mon, sun, 0, 24),
+    hours(:paid(:two_hours, :not_exempt), mon, sun, 0, 24),
     hours(:loading(:unlimited), mon, fri, 8, 19),
     hours(:free, mon, fri, 19, 24),
   ])

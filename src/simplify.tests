@@ -5,7 +5,7 @@ import ./samples {
 }
 import ./wording { period_text }
 
-const paid = Rule.paid(:unlimited)
+const paid = Rule.paid(:unlimited, :not_exempt)
 const weekdays = hours(paid, mon, fri, 9, 18)
 
 // The sign that each suggestion would lead to.
@@ -43,7 +43,7 @@ test "a gap at the end of the week is closed" {
 // No line of this sign names 6PM-6:30PM by itself, so dropping or merging lines doesn't find it.
 test "an edge is moved on all the days that have it, whatever the sign's lines are" {
   blocks = [
-    half_hours(:paid(:two_hours), mon, fri, 24, 31),
+    half_hours(:paid(:two_hours, :not_exempt), mon, fri, 24, 31),
     hours(:permit, mon, sun, 18, 30),
     hours(:loading(:unlimited), mon, fri, 9, 12),
     hours(:no_parking, mon, fri, 7, 9),
@@ -59,7 +59,7 @@ test "an edge is moved on all the days that have it, whatever the sign's lines a
 }
 
 test "a suggestion's sign has the strictest rule first" {
-  limited = hours(:paid(:two_hours), mon, sat, 8, 18)
+  limited = hours(:paid(:two_hours, :not_exempt), mon, sat, 8, 18)
   expect offers([limited, hours(paid, sun, sun, 10, 18), hours(:permit, wed, wed, 2, 3)])
     == ["2 HR PAID PARKING: MON-SAT, 8AM-6PM\nPAID PARKING: SUN, 10AM-6PM"]
 }
@@ -130,11 +130,11 @@ test "a change is suggested even if its line is saved only once the sign is in o
 
 test "a short period that some days lack is repeated on them" {
   blocks = [
-    half_hours(:paid(:half_hour), mon, sat, 13, 26),
+    half_hours(:paid(:half_hour, :not_exempt), mon, sat, 13, 26),
     half_hours(:no_parking, sat, sun, 20, 29),
     half_hours(:loading(:half_hour), mon, sat, 36, 39),
     half_hours(:loading(:half_hour), wed, sat, 25, 26),
-    hours(:paid(:two_hours), mon, sat, 13, 18),
+    hours(:paid(:two_hours, :not_exempt), mon, sat, 13, 18),
   ]
 
   repeated = week_of(blocks + [half_hours(:loading(:half_hour), mon, tue, 25, 26)])

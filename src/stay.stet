@@ -10,16 +10,23 @@ pub table Driver | title: Str {
   delivery       | "Delivery"
 }
 
-pub table may_use(driver: Driver, rule: Rule) -> Bool {
-  _              | :free            => true
-  _              | :time_limited(_) => true
-  :paying        | :paid(_)         => true
-  :permit_holder | :permit          => true
-  :delivery      | :loading(_)      => true
-  _              | _                => false
+// The rule as it binds this driver. An exemption makes it free time for a permit holder, and means
+// nothing to anyone else.
+fn as_it_binds(rule: Rule, driver: Driver) -> Rule {
+  if driver == :permit_holder and rule.is_exempt() { :free } else { rule.with_permits(:not_exempt) }
 }
 
-// The first minute at which the vehicle may not be there, and the rule that's in force then.
+// Takes the rule as it binds the driver.
+pub table may_use(driver: Driver, rule: Rule) -> Bool {
+  _              | :free               => true
+  _              | :time_limited(_, _) => true
+  :paying        | :paid(_, _)         => true
+  :permit_holder | :permit             => true
+  :delivery      | :loading(_)         => true
+  _              | _                   => false
+}
+
+// The first minute at which the vehicle may not be there, and the rule that binds its driver then.
 // `minute` counts from the start of the week of arrival, so it can be past that week's end.
 pub data Deadline { minute: Size, rule: Rule }
 
@@ -35,31 +42,31 @@ pub fn leave_by(week: Week, driver: Driver, arrival: Minute) -> Deadline? {
 
   claim if result is some(deadline) {
     deadline.minute >= arrival
-      and deadline.rule == rule_at(week, deadline.minute)
+      and deadline.rule == rule_for(week, driver, deadline.minute)
       and not is_lawful(week, driver, arrival, deadline.minute)
   }
 
   // The rule that the vehicle stands under, and the minute that it began to.
-  var rule = week.rules[arrival / minutes_per_slot], since: Int = arrival
+  var rule = as_it_binds(week.rules[arrival / minutes_per_slot], driver), since: Int = arrival
   for minute in arrival..arrival + horizon {
     invariant arrival <= since <= minute
-    invariant every past in since..minute { rule_at(week, past) == rule }
-    invariant since == arrival or rule_at(week, since - 1) != rule
+    invariant every past in since..minute { rule_for(week, driver, past) == rule }
+    invariant since == arrival or rule_for(week, driver, since - 1) != rule
 
     // The stay has been lawful so far, so the first offense that the loop finds is the earliest.
     invariant every past in arrival..minute { is_lawful(week, driver, arrival, past) }
 
-    current = week.rules[minute / minutes_per_slot % slots_per_week]
+    current = as_it_binds(week.rules[minute / minutes_per_slot % slots_per_week], driver)
 
     // Without these steps, a new search for the proof is slow, and may not find it.
-    prove current == rule_at(week, minute)
-    prove rule == rule_at(week, max(minute - 1, arrival))
+    prove current == rule_for(week, driver, minute)
+    prove rule == rule_for(week, driver, max(minute - 1, arrival))
     if current != rule { (rule, since) = (current, minute) }
 
     is_over_limit = rule.limit().minutes is some(limit) and minute - since >= limit
 
     // The code's clock agrees with the rule, since it started when this rule did, or on arrival.
-    prove is_over_limit == has_used_up_limit(week, arrival, minute)
+    prove is_over_limit == has_used_up_limit(week, driver, arrival, minute)
 
     if is_over_limit or not may_use(driver, rule) { return Deadline { minute, rule } }
   }
@@ -81,26 +88,42 @@ spec fn rule_at(week: Week, minute: Int) -> Rule { week.rules[minute.floor_div(3
 
 // Whether a vehicle that has stood there since `arrival` may still be there during `minute`.
 spec fn is_lawful(week: Week, driver: Driver, arrival: Int, minute: Int) -> Bool {
-  is_welcome(driver, rule_at(week, minute)) and not has_used_up_limit(week, arrival, minute)
+  is_welcome(driver, rule_for(week, driver, minute))
+    and not has_used_up_limit(week, driver, arrival, minute)
 }
 
-// These two say again what `may_use` and Limit's table do, so that a slip in either fails the
-// proof. Don't merge them with the code.
+// From here to `minutes_in`, these say again what `as_it_binds`, `may_use` and Limit's table do, so
+// that a slip in one fails the proof. Don't merge them with the code.
+spec fn rule_for(week: Week, driver: Driver, minute: Int) -> Rule {
+  posted = rule_at(week, minute)
+  if driver == :permit_holder and says_exempt(posted) { :free } else { without_exemption(posted) }
+}
+
+spec fn says_exempt(rule: Rule) -> Bool { rule is :paid(_, :exempt) | :time_limited(_, :exempt) }
+
+spec fn without_exemption(rule: Rule) -> Rule {
+  match rule {
+    :paid(limit, _) => :paid(limit, :not_exempt)
+    :time_limited(limit, _) => :time_limited(limit, :not_exempt)
+    :free | :no_parking | :loading(_) | :permit => rule
+  }
+}
+
 spec fn is_welcome(driver: Driver, rule: Rule) -> Bool {
   match rule {
-    :free | :time_limited(_) => true
+    :free | :time_limited(_, _) => true
     :no_parking => false
     :loading(_) => driver == :delivery
     :permit => driver == :permit_holder
-    :paid(_) => driver == :paying
+    :paid(_, _) => driver == :paying
   }
 }
 
 spec fn minutes_allowed(rule: Rule) -> Int? {
   match rule {
     :free | :no_parking | :permit => none
-    :loading(limit) | :paid(limit) => minutes_in(limit)
-    :time_limited(limit) => minutes_in(limit)
+    :loading(limit) | :paid(limit, _) => minutes_in(limit)
+    :time_limited(limit, _) => minutes_in(limit)
   }
 }
 
@@ -116,11 +139,11 @@ spec fn minutes_in(limit: Limit) -> Int? {
   }
 }
 
-spec fn has_used_up_limit(week: Week, arrival: Int, minute: Int) -> Bool {
-  rule = rule_at(week, minute)
+spec fn has_used_up_limit(week: Week, driver: Driver, arrival: Int, minute: Int) -> Bool {
+  rule = rule_for(week, driver, minute)
   minutes_allowed(rule) is some(limit)
     and arrival <= minute - limit
-    and every past in minute - limit..minute { rule_at(week, past) == rule }
+    and every past in minute - limit..minute { rule_for(week, driver, past) == rule }
 }
 
 proof fn lawful_for_ever(week: Week, driver: Driver, arrival: Int, minute: Int) {
@@ -144,5 +167,7 @@ pub proof fn never_towed(week: Week, driver: Driver, arrival: Minute, minute: In
   claim rule_at(week, minute) != :no_parking
   claim if rule_at(week, minute) is :permit { driver == :permit_holder }
   claim if rule_at(week, minute) is :loading(_) { driver == :delivery }
-  claim if rule_at(week, minute) is :paid(_) { driver == :paying }
+  claim if rule_at(week, minute) is :paid(_, permits) {
+    driver == :paying or (driver == :permit_holder and permits == :exempt)
+  }
 }

@@ -7,7 +7,7 @@ fn due(week: Week, driver: Driver, arrival: Minute) -> Int? {
 }
 
 const high_street = week_of([
-  hours(:paid(:two_hours), mon, sat, 9, 18),
+  hours(:paid(:two_hours, :not_exempt), mon, sat, 9, 18),
   hours(:no_parking, mon, fri, 16, 18),
   hours(:loading(:quarter_hour), mon, fri, 7, 9),
 ])
@@ -43,18 +43,23 @@ test "a driver who may not park has no time at all" {
 }
 
 test "a limit runs on through the end of the week" {
-  expect due(week_of([hours(:paid(:two_hours), sun, sun, 22, 30)]), :paying, at(sun, 23))
-    == at(7, 1)
+  expect due(
+    week_of([hours(:paid(:two_hours, :not_exempt), sun, sun, 22, 30)]),
+    :paying,
+    at(sun, 23),
+  ) == at(7, 1)
 }
 
 test "a limit that the driver just missed this week catches them next week" {
-  once = week_of([hours(:paid(:four_hours), mon, mon, 8, 13)])
+  once = week_of([hours(:paid(:four_hours, :not_exempt), mon, mon, 8, 13)])
   expect due(once, :paying, at(mon, 9)) == at(7, 12)
 }
 
 test "a limit starts again when the rule changes" {
-  both =
-    week_of([hours(:paid(:two_hours), mon, mon, 8, 12), hours(:paid(:one_hour), mon, mon, 12, 14)])
+  both = week_of([
+    hours(:paid(:two_hours, :not_exempt), mon, mon, 8, 12),
+    hours(:paid(:one_hour, :not_exempt), mon, mon, 12, 14),
+  ])
   expect due(both, :paying, at(mon, 10)) == at(mon, 13)
 }
 
@@ -65,7 +70,7 @@ test "a permit holder may stay on a curb that's only ever free or for permits" {
 }
 
 test "anyone may use time-limited parking, up to its limit" {
-  street = week_of([hours(:time_limited(:two_hours), mon, fri, 8, 18)])
+  street = week_of([hours(:time_limited(:two_hours, :not_exempt), mon, fri, 8, 18)])
   driver = each(Driver.all)
   expect due(street, driver, at(mon, 15, 59)) == at(mon, 17, 59)
   expect due(street, driver, at(mon, 16)) == at(tue, 10)
@@ -73,8 +78,8 @@ test "anyone may use time-limited parking, up to its limit" {
 
 test "a limit starts again where paying ends, even if it's as long" {
   both = week_of([
-    hours(:paid(:two_hours), mon, mon, 8, 12),
-    hours(:time_limited(:two_hours), mon, mon, 12, 18),
+    hours(:paid(:two_hours, :not_exempt), mon, mon, 8, 12),
+    hours(:time_limited(:two_hours, :not_exempt), mon, mon, 12, 18),
   ])
 
   expect due(both, :paying, at(mon, 11)) == at(mon, 14)

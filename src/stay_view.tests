@@ -90,12 +90,12 @@ fn expect_told_the_truth(week: Week, arrivals: [Minute]) {
     for (name, driver) in drivers {
       told = row(screen, name)
       due = stay.leave_by(week, driver, arrival)
-      expect_verdict(told.trim_prefix("{name} "), week, arrival, due)
+      expect_verdict(told.trim_prefix("{name} "), week, driver, arrival, due)
     }
   }
 }
 
-fn expect_verdict(told: Str, week: Week, arrival: Minute, due: Deadline?) {
+fn expect_verdict(told: Str, week: Week, driver: Driver, arrival: Minute, due: Deadline?) {
   expect (told == "No need to leave") == (due is none)
   deadline = due else return
   expect (told == "May not park") == (deadline.minute == arrival)
@@ -105,9 +105,17 @@ fn expect_verdict(told: Str, week: Week, arrival: Minute, due: Deadline?) {
   expect read_deadline(words, arrival) == deadline.minute
   expect words.filter_map(word => read_length(word)).sum() == deadline.minute - arrival
 
-  // If the rule is the same as a minute earlier, only its limit can have ended the stay.
+  // If the rule is the same as a minute earlier, only its limit can have ended the stay. A permit
+  // holder is the only one for whom an exemption makes it another rule.
+  earlier = week.rules[(deadline.minute - 1) / 30 % 336].heading()
+  name = if driver == :permit_holder {
+    earlier[..]
+  } else {
+    earlier.trim_suffix(", PERMITS EXEMPT")
+  }
+
   expect told.ends_with(
-    if week.rules[(deadline.minute - 1) / 30 % 336] == deadline.rule {
+    if name == deadline.rule.heading() {
       " {deadline.rule.limit().label} limit is up"
     } else {
       " {deadline.rule.heading()} begins"
@@ -131,7 +139,11 @@ test "the screen tells each driver the proved time, all through an ordinary curb
 }
 
 test "the longest words fit on the screen, for a stay of more than a week" {
-  rule = each(week.Rule.paid(:four_hours), :loading(:quarter_hour))
+  rule = each(
+    week.Rule.paid(:four_hours, :not_exempt),
+    :loading(:quarter_hour),
+    :paid(:quarter_hour, :exempt),
+  )
   expect_told_the_truth(week_of([hours(rule, mon, mon, 8, 13)]), [
     9 * 60 + 1,
     12 * 60 + 59,

@@ -54,8 +54,8 @@ table command_for(key: Key) -> Command? {
 table brush_help(brush: Brush) -> (Str, Str, Rule) {
   :no_parking   => ("n", "No parking", :no_parking)
   :loading      => ("l", "Loading", :loading(:unlimited))
-  :paid         => ("p", "Paid", :paid(:unlimited))
-  :time_limited => ("w", "Time-limited", :time_limited(:two_hours))
+  :paid         => ("p", "Paid", :paid(:unlimited, :not_exempt))
+  :time_limited => ("w", "Time-limited", :time_limited(:two_hours, :not_exempt))
   :permit       => ("r", "Resident permit", :permit)
   :free         => ("f", "Free", :free)
 }

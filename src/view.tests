@@ -62,8 +62,10 @@ test "each cell of the grid shows its own half hour" (strokes: List<Stroke>) {
         :no_parking => 'N'
         :loading(_) => 'L'
         :permit => 'R'
-        :paid(_) => 'P'
-        :time_limited(_) => 'W'
+        :paid(_, :not_exempt) => 'P'
+        :paid(_, :exempt) => 'p'
+        :time_limited(_, :not_exempt) => 'W'
+        :time_limited(_, :exempt) => 'w'
         :free => '·'
       }
 

@@ -30,36 +30,67 @@ pub table Limit | minutes: LimitMinutes? | label: Str {
 // Time-limited parking with no limit would just be free.
 pub type SetLimit = Limit where it != :unlimited
 
-pub type Rule = free | no_parking | loading(Limit) | permit | paid(Limit) | time_limited(SetLimit)
+// Exempt permit holders park as in free time.
+pub type Permits = not_exempt | exempt
+
+pub type Rule =
+  | free
+  | no_parking
+  | loading(Limit)
+  | permit
+  | paid(Limit, Permits)
+  | time_limited(SetLimit, Permits)
 
 // Every rule. This order breaks ties in the search for few lines, and `rank` gives a sign's order.
 pub const all_rules: List<Rule> = [Rule.no_parking]
   + Limit.all.map(limit => Rule.loading(limit))
   + [Rule.permit]
-  + Limit.all.map(limit => Rule.paid(limit))
-  + Limit.all.filter_map(limit => SetLimit.of(limit)).map(limit => Rule.time_limited(limit))
+  + Limit.all.flat_map(limit => Permits.all.map(permits => Rule.paid(limit, permits)))
+  + Limit.all
+    .filter_map(limit => SetLimit.of(limit))
+    .flat_map(limit => Permits.all.map(permits => Rule.time_limited(limit, permits)))
   + [Rule.free]
 
 pub fn Rule.limit(self) -> Limit {
   match self {
-    :loading(limit) | :paid(limit) => limit
-    :time_limited(limit) => limit
+    :loading(limit) | :paid(limit, _) => limit
+    :time_limited(limit, _) => limit
     :free | :no_parking | :permit => :unlimited
   }
 }
 
-// A stricter rule has a lower rank. Within a kind, the shortest limit is the strictest.
-pub fn Rule.rank(self) -> (Int, Int) {
+// It's none for a kind of rule that can't exempt permits.
+pub fn Rule.permits(self) -> Permits? {
+  match self {
+    :paid(_, permits) | :time_limited(_, permits) => permits
+    :free | :no_parking | :loading(_) | :permit => none
+  }
+}
+
+pub fn Rule.is_exempt(self) -> Bool { @permits() == :exempt }
+
+// A kind of rule that can't exempt permits stays as it is.
+pub fn Rule.with_permits(self, permits: Permits) -> Rule {
+  match self {
+    :paid(limit, _) => :paid(limit, permits)
+    :time_limited(limit, _) => :time_limited(limit, permits)
+    :free | :no_parking | :loading(_) | :permit => self
+  }
+}
+
+// A stricter rule has a lower rank. Within a kind, the shortest limit is the strictest, and then
+// the rule without the exemption.
+pub fn Rule.rank(self) -> (Int, Int, Bool) {
   kind = match self {
     :no_parking => 0
     :loading(_) => 1
     :permit => 2
-    :paid(_) => 3
-    :time_limited(_) => 4
+    :paid(_, _) => 3
+    :time_limited(_, _) => 4
     :free => 5
   }
 
-  (kind, if @limit().minutes is some(minutes) { minutes } else { Int.max_value() })
+  (kind, if @limit().minutes is some(minutes) { minutes } else { Int.max_value() }, @is_exempt())
 }
 
 // The rule's name on a sign, such as "2 HR PAID PARKING".
@@ -69,11 +100,12 @@ pub fn Rule.heading(self) -> Text {
     :no_parking => "NO PARKING"
     :loading(_) => "LOADING ONLY"
     :permit => "PERMIT ONLY"
-    :paid(_) => "PAID PARKING"
-    :time_limited(_) => "PARKING"
+    :paid(_, _) => "PAID PARKING"
+    :time_limited(_, _) => "PARKING"
   }
 
-  if @limit() == :unlimited { kind } else { "{@limit().label} {kind}" }
+  name = if @limit() == :unlimited { kind } else { "{@limit().label} {kind}" }
+  if @is_exempt() { "{name}, PERMITS EXEMPT" } else { name }
 }
 
 pub data Week { rules: [Rule; slots_per_week] = [:free; slots_per_week] }

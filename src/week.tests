@@ -6,8 +6,8 @@ test "no two rules have the same heading" {
   expect Set.of(all_rules.map(rule => rule.heading())).size == all_rules.size
 }
 
-expect Rule.paid(:two_hours).heading() == "2 HR PAID PARKING"
-expect Rule.time_limited(:two_hours).heading() == "2 HR PARKING"
+expect Rule.paid(:two_hours, :not_exempt).heading() == "2 HR PAID PARKING"
+expect Rule.time_limited(:two_hours, :not_exempt).heading() == "2 HR PARKING"
 expect Rule.loading(:unlimited).heading() == "LOADING ONLY"
 
 test "Sunday runs into Monday" {

@@ -49,7 +49,7 @@ test "a period of more than a day names both of its ends" {
 }
 
 test "a line says so if those above it win" {
-  line = Statement { rule: :paid(:two_hours), period: daily("MTWTFS-", 18, 18) }
+  line = Statement { rule: :paid(:two_hours, :not_exempt), period: daily("MTWTFS-", 18, 18) }
   expect statement_text(line) == "2 HR PAID PARKING: MON-SAT, 9AM-6PM"
   expect statement_text(Statement { ..line, has_exceptions: true })
     == "2 HR PAID PARKING: MON-SAT, 9AM-6PM (EXCEPT AS ABOVE)"

@@ -33,6 +33,7 @@ Tip: changing SAT, 9AM-9:30AM saves 1 line. v to view
 | Space | Begin a block, which moving then extends. Go right past midnight for a night, and down to repeat it. Esc drops it |
 | `n` `l` `p` `r` `f` | Paint the block or the half hour as no parking, loading, paid, resident permit or free |
 | `w` | Paint it as time-limited parking, which anyone may use without paying. It needs a limit |
+| `e` | Exempt permit holders from the paid and time-limited half hours there, or take that back if they all have it |
 | `t` | Choose the time limit for the loading, paid and time-limited periods that you paint next |
 | `v` | View a suggestion, or the next one. `y` approves it, and Esc keeps the rules as they are |
 | `u` | Undo |
@@ -41,10 +42,16 @@ Tip: changing SAT, 9AM-9:30AM saves 1 line. v to view
 
 To try it, press Space, Right 17 times, Down 4 times and `p`. The sign reads `PAID PARKING: MON-FRI, 9AM-6PM`.
 
+For a residential sign, start on a new one. Press Left twice, Space, Right 19 times and Down 4 times to select the hours, then `t` four times and `w`. The sign reads `2 HR PARKING: MON-FRI, 8AM-6PM`. Then press Home, Space, End and Down 6 times to select the whole week, and `e`:
+
+    2 HR PARKING, PERMITS EXEMPT: MON-FRI, 8AM-6PM
+
+The grid shows time-limited hours as `W`, and exempt hours with a small `w` or `p`.
+
 If another window or an edit by hand has put another sign in the file, `s` writes nothing and warns on the top row. Press `s` again to replace that sign. For the first half second `s` is ignored, so a double tap replaces nothing.
 
 ## Reading a sign
-Time that no line mentions is free. Hours belong to the day that they start on. `12AM` starts a day, and `MIDNIGHT` ends it. A line that says `(EXCEPT AS ABOVE)` or `ALL OTHER TIMES` gives way to the lines above it. The strictest rule comes first, unless the program finds another order that saves a line.
+Time that no line mentions is free. Hours belong to the day that they start on. `12AM` starts a day, and `MIDNIGHT` ends it. A line that says `(EXCEPT AS ABOVE)` or `ALL OTHER TIMES` gives way to the lines above it. `2 HR PARKING` is open to anyone without paying, for up to two hours. Where a line says `PERMITS EXEMPT`, a permit holder neither pays nor has a limit. The strictest rule comes first, unless the program finds another order that saves a line.
 
 ## How sure it is
 **Proved,** and where each proof stops

@@ -2,7 +2,7 @@
 import ./cursor { Cursor, Move }
 import ./sign { Sign }
 import ./simplify { Suggestion }
-import ./week { Limit, Rule, SetLimit, Slot, Week, slots_per_week }
+import ./week { Limit, Permits, Rule, SetLimit, Slot, Week, slots_per_week }
 
 pub type Brush = no_parking | loading | paid | time_limited | permit | free
 
@@ -24,11 +24,12 @@ pub type Command =
   | cancel
   | next_limit
   | paint(Brush)
+  | toggle_exemption
   | undo
   | review   // Shows the first suggestion, or the next.
   | approve  // Makes the change that's being shown.
 
-pub type Refusal = no_limit_chosen
+pub type Refusal = no_limit_chosen | nothing_to_exempt
 
 const monday_morning = 9 * 60
 
@@ -64,7 +65,9 @@ pub fn App.apply(edit self, command: Command) {
   }
 
   // At any other time, it changes only by painting or undoing.
-  claim if old @reviewing is none and command is not (:paint(_) | :undo) { @sign == old @sign }
+  claim if old @reviewing is none and command is not (:paint(_) | :toggle_exemption | :undo) {
+    @sign == old @sign
+  }
 
   // Painting sets the selected half hours, and simplifies nothing else along the way.
   claim if old @reviewing is none and command is :paint(brush) {
@@ -73,6 +76,11 @@ pub fn App.apply(edit self, command: Command) {
     } else {
       @sign == old @sign and @cursor == old @cursor and @refusal == :no_limit_chosen
     }
+  }
+
+  // The selected half hours that can be exempt all become so, or else all stop being so.
+  claim if old @reviewing is none and command == :toggle_exemption {
+    is_toggled(old @sign.week, (old @cursor).selection().slots(), @sign.week)
   }
 
   // Undo gives back the grid from before the latest change that hasn't been undone. Every change is
@@ -97,7 +105,7 @@ pub fn App.apply(edit self, command: Command) {
       :approve => @change_to(@suggestions[index].after.week)
       :review => @reviewing = (index + 1) % @suggestions.size
       :cancel => @reviewing = none
-      :move(_) | :toggle_block | :next_limit | :paint(_) | :undo => {}
+      :move(_) | :toggle_block | :next_limit | :paint(_) | :toggle_exemption | :undo => {}
     }
 
     return
@@ -117,6 +125,7 @@ pub fn App.apply(edit self, command: Command) {
     } else {
       @refusal = :no_limit_chosen
     }
+    :toggle_exemption => @toggle_exemption()
     :undo => @undo()
     :review => if not @suggestions.is_empty() { @reviewing = 0 }
     :approve => {}
@@ -142,6 +151,47 @@ fn App.paint(edit self, rule: Rule) {
 
   if painted != @sign.week { @change_to(painted) }
   @cursor.drop_block()
+}
+
+// These two say again what Rule's methods do. Don't merge them with the code.
+spec fn is_toggled(before: Week, slots: [Slot], after: Week) -> Bool {
+  is_lacking = any slot in slots {
+    before.rules[slot] is :paid(_, :not_exempt) | :time_limited(_, :not_exempt)
+  }
+
+  has_permits(before, slots, if is_lacking { :exempt } else { :not_exempt }, after)
+}
+
+spec fn has_permits(before: Week, slots: [Slot], permits: Permits, after: Week) -> Bool {
+  every slot in 0..slots_per_week {
+    after.rules[slot] == match before.rules[slot] {
+      :paid(limit, _) if slots.has(slot) => Rule.paid(limit, permits)
+      :time_limited(limit, _) if slots.has(slot) => Rule.time_limited(limit, permits)
+      else => before.rules[slot]
+    }
+  }
+}
+
+fn App.toggle_exemption(edit self) {
+  claim is_toggled(old @sign.week, (old @cursor).selection().slots(), @sign.week)
+
+  slots = @cursor.selection().slots()
+  is_lacking = slots.any(slot => @sign.week.rules[slot].permits() == :not_exempt)
+  permits: Permits = if is_lacking { :exempt } else { :not_exempt }
+
+  var painted = copy @sign.week
+  for done, slot in slots {
+    invariant has_permits(@sign.week, slots[..done], permits, painted)
+
+    painted.rules[slot] = @sign.week.rules[slot].with_permits(permits)
+  }
+
+  if painted == @sign.week {
+    @refusal = :nothing_to_exempt
+  } else {
+    @change_to(painted)
+    @cursor.drop_block()
+  }
 }
 
 fn App.undo(edit self) {

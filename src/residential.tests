@@ -2,13 +2,15 @@
 import io
 import system { FakeDisk }
 import ./document { Document }
-import ./screens { down, left, press, right, row, sign_on }
+import ./screens { down, end, home, left, press, right, row, sign_on }
 import ./view
 
 with Fs, Disk, FileInfo, FileControl = FakeDisk.new()
 
 const everyone: List<Text> = ["Not paying", "Paying", "Permit holder", "Delivery"]
 const the_others: List<Text> = ["Not paying", "Paying", "Delivery"]
+
+const whole_week = "{home} {end}{down.repeat(6)}"
 
 type Editor { state: view.State }
 
@@ -102,6 +104,10 @@ test "an exemption from paying is for permit holders alone, and only where it's 
     ["Not paying"],
     "Leave by MON 9AM 1h 1 HR PAID PARKING begins",
   )
+
+  exempted = editor.press("{whole_week}e")
+  expect editor.sign() == "1 HR PAID PARKING, PERMITS EXEMPT: MON-SAT, 9AM-6PM"
+  expect_rows(exempted, ["Permit holder"], "No need to leave")
 }
 
 test "the new rules are saved strictest first, however they were typed" {
@@ -116,4 +122,70 @@ test "the new rules are saved strictest first, however they were typed" {
   var editor = Editor(sign.lines().reversed().join("\n").lower_ascii())
   _ = editor.press("s")
   expect io.read_text("elm.txt") == "{sign}\n"
+}
+
+test "a street joins a permit zone without being repainted, and one u or e takes that back" {
+  cleaning = "NO PARKING: TUE, 9AM-11AM"
+  before = "{cleaning}\n2 HR PARKING: MON-FRI, 8AM-6PM (EXCEPT AS ABOVE)"
+  var editor = Editor(before)
+  expect not editor.press("{whole_week}es").contains("Selected")
+  expect io.read_text("elm.txt")
+    == "{cleaning}\n2 HR PARKING, PERMITS EXEMPT: MON-FRI, 8AM-6PM (EXCEPT AS ABOVE)\n"
+
+  screen = editor.arrive("MON 9AM")
+  expect screen.contains("Arriving MON 9AM: 2 HR PARKING, PERMITS EXEMPT")
+  expect_rows(screen, ["Permit holder"], "Leave by TUE 9AM 1d NO PARKING begins")
+  expect_rows(screen, the_others, "Leave by MON 11AM 2h 2 HR limit is up")
+
+  _ = editor.press(each("u", "{whole_week}e"))
+  expect editor.sign() == before
+}
+
+const residential = "2 HR PARKING, PERMITS EXEMPT: MON-FRI, 8AM-6PM"
+const with_a_gap = "2 HR PARKING: MON, 9AM-9:30AM\n{residential} (EXCEPT AS ABOVE)"
+
+test "a half hour that loses its exemption is offered it back" {
+  var editor = Editor(residential)
+  expect editor.press("e").contains("Tip:") and editor.sign() == with_a_gap
+  expect editor.press("v").contains("MON, 9AM-9:30AM: 2 HR PARKING → 2 HR PARKING, PERMITS EXEMPT")
+
+  for (keys, sign) in [("e\x1b", with_a_gap), ("vy", residential), ("ttttw", with_a_gap)] {
+    _ = editor.press(keys)
+    expect editor.sign() == sign
+  }
+
+  expect editor.press("ne").contains("only paid and time-limited hours can exempt permits")
+  expect editor.sign().starts_with("NO PARKING: MON, 9AM-9:30AM")
+  expect not editor.press("u").contains("Nothing changed") and editor.sign() == with_a_gap
+}
+
+test "e keeps a block that has nothing to exempt" {
+  sign = "LOADING ONLY: MON, 9AM-10AM\nPERMIT ONLY: MON, 10AM-11AM"
+  var editor = Editor(sign)
+  expect editor.press(" {right.repeat(5)}e").contains("Nothing changed") and editor.sign() == sign
+  expect editor.press(right).contains("Selected MON, 9AM-12:30PM.")
+}
+
+test "the smallest window has the whole legend, and tells the rules apart by their letters" {
+  var editor = Editor("""
+    PAID PARKING: TUE, 12AM-2AM
+    PAID PARKING, PERMITS EXEMPT: TUE, 2AM-4AM
+    2 HR PARKING: TUE, 4AM-6AM
+    2 HR PARKING, PERMITS EXEMPT: TUE, 6AM-8AM
+    """)
+  screen = editor.press("ttn")
+  expect screen.contains("TUE PPPPppppW2hWw2hw·") and screen.contains("Tip:")
+  expect_rows(screen, everyone, "May not park")
+  legend = [
+    " n  No parking      N",
+    " l  Loading         L",
+    " p  Paid            P",
+    " w  Time-limited    W",
+    " r  Resident permit R",
+    " f  Free            ·",
+    " e  Permits exempt  p w",
+    " t  Time limit: 30 MIN",
+  ]
+
+  for index, entry in legend { expect screen.lines()[1 + index].trim_end().ends_with(entry) }
 }

@@ -47,6 +47,7 @@ table command_for(key: Key) -> Command? {
   :char('w')               => :paint(:time_limited)
   :char('r')               => :paint(:permit)
   :char('f')               => :paint(:free)
+  :char('e')               => :toggle_exemption
   else                     => none
 }
 
@@ -61,7 +62,8 @@ table brush_help(brush: Brush) -> (Str, Str, Rule) {
 }
 
 table refusal_text(refusal: Refusal) -> Str {
-  :no_limit_chosen => "Nothing painted: choose a limit with t, and then press w."
+  :no_limit_chosen   => "Nothing painted: choose a limit with t, and then press w."
+  :nothing_to_exempt => "Nothing changed: only paid and time-limited hours can exempt permits."
 }
 
 // This runs several times for each key, so it changes the state only inside a handler.
@@ -201,14 +203,29 @@ fn grid_and_legend(app: App, week: Week, marked: SlotSet, columns: Size) {
 fn legend(app: App) {
   for brush in Brush.all {
     (key, title, sample) = brush_help(brush)
-    style = Style { ..grid_view.look(sample).1, dim: false }
-    ui.styled_text([Run { text: " {key} ", style }, Run { text: " {title}" }], wraps: false)
+    legend_row(key, Style { ..grid_view.look(sample).1, dim: false }, title, [sample])
   }
 
+  exempt = [Rule.paid(:unlimited, :exempt), Rule.time_limited(:two_hours, :exempt)]
+  legend_row("e", Style {}, "Permits exempt", exempt)
   ui.styled_text(
     [Run { text: " t  Time limit: " }, Run { text: app.limit.label, style: bold }],
     wraps: false,
   )
+}
+
+// It ends with the letters that the grid has for these rules.
+fn legend_row(key: Str, key_style: Style, title: Str, samples: [Rule]) {
+  var runs: List<Run> = [
+    Run { text: " {key} ", style: key_style },
+    Run { text: " {title.pad_end(15)}" },
+  ]
+  for rule in samples {
+    (letter, style) = grid_view.look(rule)
+    runs.extend([Run { text: " " }, Run { text: letter, style }])
+  }
+
+  ui.styled_text(runs, wraps: false)
 }
 
 fn sign_lines(title: Str, sign: Sign) {

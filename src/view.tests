@@ -131,7 +131,7 @@ test "a review lists the change, marks it, and shows the sign that would result"
 test "only y approves, and u takes it back" {
   expect screen_after("{early_wednesday}vy").contains("Sign: 1 line")
   expect screen_after("{early_wednesday}{each("y", "vyu", "v\x1by")}").contains("Sign: 2 lines")
-  expect screen_after("{early_wednesday}v{each("\r", " ", "n", "f", "u")}\x1b")
+  expect screen_after("{early_wednesday}v{each("\r", " ", "n", "f", "w", "e", "u")}\x1b")
     == screen_after(early_wednesday)
 }
 
@@ -199,6 +199,7 @@ test "no keys crash it, and a save holds the sign that's shown" (choices: List<u
     "l",
     "p",
     "w",
+    "e",
     "r",
     "f",
     "u",
@@ -211,10 +212,22 @@ test "no keys crash it, and a save holds the sign that's shown" (choices: List<u
   expect io.read_text("sign.txt") == sign_on(screen)
 }
 
-type Press = paint | move | block | limit | undo | view | approve | escape | save | quit | shrink
+type Press =
+  | paint
+  | exempt
+  | move
+  | block
+  | limit
+  | undo
+  | view
+  | approve
+  | escape
+  | save
+  | quit
+  | shrink
 
 // It begins with a suggestion on offer, and goes by the screen to tell what each key may do.
-test "only a brush, u or a y that could be seen alters the grid, and s saves what's on screen" (
+test "only a brush, e, u or a y that could be seen alters the grid, and s saves what's on screen" (
   presses: List<Press>,
 ) {
   set_time_limit(120s)
@@ -233,8 +246,8 @@ test "only a brush, u or a y that could be seen alters the grid, and s saves wha
 
     _ = press(edit state, key_for(pressed), size)
 
-    may_alter =
-      (is_editing and pressed is :paint | :undo) or (pressed == :approve and screen.contains(" → "))
+    may_alter = (is_editing and pressed is :paint | :exempt | :undo)
+      or (pressed == :approve and screen.contains(" → "))
     expect may_alter or state.document.app.sign.week == week
 
     if pressed == :save and (is_editing or is_asking) {
@@ -247,6 +260,7 @@ test "only a brush, u or a y that could be seen alters the grid, and s saves wha
 
 table key_for(pressed: Press) -> Str {
   :paint   => "n"
+  :exempt  => "e"
   :move    => right
   :block   => " "
   :limit   => "t"

@@ -36,7 +36,7 @@
 - A suggestion may loosen a rule or tighten it. On a sign of more than about ten lines, only the smallest ideas are tried.
 - A suggestion moves the start or the end of a period, on one day or on all the days that share it, or repeats a short period on other days, or drops a line, or gives two lines the same hours. Other small changes aren't looked for, so the tips may miss a saving.
 - A window smaller than 80 by 18 may cut things off.
-- A suggested change that's too wide for the window takes two rows. If the list then has no room under the grid, the grid and its legend are left out while that suggestion is shown.
+- A suggested change that's too wide for the window takes two rows. If the list then has no room under the grid, the grid and its legend are left out while that suggestion is shown. If it only just fits, the heading above the sign is left out.
 - While a suggestion is shown, only `y`, `v`, Esc, scrolling and Ctrl-C work. It can't be approved in a window smaller than 80 by 18, which might hide its changes. A `y` that's typed before the suggestion has been drawn, or within a millisecond of that, is ignored.
 - A file that was edited by hand may use lower case and blank lines. It's refused, with the line's number, if a line can't be read, contradicts one above it, exempts permits from a rule that's neither paid nor time-limited, or says just `PARKING` with no limit. A period has to end after it starts, so one that comes round to its own day says `NEXT`, as in `MON 6PM TO NEXT MON 3PM`.
 - A missing file opens as a new sign only if its folder is there. For a link, that's the folder of the file that it leads to. Otherwise the program refuses to start, and makes no folder.

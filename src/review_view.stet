@@ -5,7 +5,7 @@ import ./simplify { Suggestion }
 import ./slot_set { SlotSet }
 import ./wording { period_text }
 
-// The smallest window that has room for the grid and the longest list of changes.
+// The smallest window that has room for the longest list of changes.
 const min_columns = 80
 const min_rows = 18
 
@@ -31,13 +31,21 @@ pub fn title(suggestion: Suggestion, index: Size, count: Size) -> Text {
   "Suggestion {index + 1} of {count}: saves {lines_saved(suggestion)}, but alters these rules"
 }
 
-pub fn changes(suggestion: Suggestion) {
+// A change that's too wide for one row takes two.
+pub fn change_rows(suggestion: Suggestion, columns: Size) -> List<Text> {
+  var rows = List<Text>()
   for change in suggestion.changes() {
-    ui.label(
-      "{period_text(change.when())}: {change.from.heading()} → {change.to.heading()}",
-      style: highlight,
-    )
+    (from, to) =
+      ("{period_text(change.when())}: {change.from.heading()}", "→ {change.to.heading()}")
+    whole = "{from} {to}"
+    if whole.char_count() <= columns { rows.push(whole) } else { rows.extend([from, "    {to}"]) }
   }
+
+  rows
+}
+
+pub fn show_changes(rows: [Text]) {
+  for row in rows { ui.label(row, style: highlight) }
 }
 
 pub fn changed_slots(suggestion: Suggestion) -> SlotSet {

@@ -17,7 +17,12 @@ fn rule_named(heading: Str) -> Rule { reading.read_sign("{heading}: AT ALL TIMES
 
 // Makes the changes that the screen lists, such as "WED, 9AM-10AM: PERMIT ONLY → NO PARKING".
 fn with_listed_changes(take week: Week, screen: Str) -> Week {
-  for line in screen.lines() {
+  // A change that's too wide goes on in the next row.
+  for line in screen.lines()
+      .map(line => line.trim_end())
+      .join("\n")
+      .replace("\n    →", " →")
+      .lines() {
     (left, some(to)) = line.cut_text(" → ") else continue
     (when, some(from)) = left.cut_text(": ") else panic("{line} has no time")
     for slot, named in reading.read_sign("NO PARKING: {when}").rules {
@@ -95,6 +100,31 @@ test "six changes are all on the screen, above a sign that has no room" {
   var state = state_with(week_of(blocks))
   expect press(edit state, "v", smallest_window).text().count(" → ") == 6
   expect approve_each(week_of(blocks)) == 1
+}
+
+test "the widest changes are all on the screen, with the grid if there's room for it" {
+  days = each(1..=6)
+  week = week_of([
+    hours(:paid(:quarter_hour, :exempt), mon, sun, 0, 24),
+    half_hours(:paid(:half_hour, :exempt), mon, days - 1, 47, 48),
+  ])
+
+  var state = state_with(week)
+  for rows in [18, 24] {
+    screen = press(edit state, "\x1bv", (80, rows)).text()
+    expect screen.count("→ 15 MIN PAID PARKING, PERMITS EXEMPT") == days
+    expect screen.contains("y approve") and sign_on(screen).ends_with("EXEMPT: AT ALL TIMES\n")
+    expect screen.contains("12am") == (days <= 3 or rows == 24)
+  }
+
+  expect approve_each(week, at_most: 1) == 1
+}
+
+test "a change of any rule is shown whole, even at the time that has the longest name" {
+  (from, to) = (each(all_rules), each(Rule.free, :paid(:quarter_hour, :exempt)))
+  if from == to or from == :free { return }  // This much free time costs no line.
+  week = week_of([hours(to, mon, sun, 0, 24), half_hours(from, sun, sun, 47, 49)])
+  expect approve_each(week, at_most: 1) == 1
 }
 
 table Burst       | keys: Str {

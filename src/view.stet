@@ -16,6 +16,7 @@ import ./wording
 const legend_width = 24
 const gutter = 2
 const status_rows = 1
+const least_review_rows = 3  // its title, a row of the sign, and the keys
 const bold = Style { bold: true }
 const dim = Style { dim: true }
 
@@ -158,7 +159,7 @@ fn body(edit app: App, edit sighting: Sighting) {
     match app.reviewing {
       none => editor(app, columns)
       some(_) if is_hidden => review_view.too_small()
-      some(index) => review(app, index, columns)
+      some(index) => review(app, index, columns, rows)
     }
   })
 }
@@ -173,18 +174,28 @@ fn editor(app: App, columns: Size) {
   grid_and_legend(app, app.sign.week, SlotSet.of_period(app.cursor.selection()), columns)
   heading(stay_view.title(app.sign.week, app.cursor.minute))
   stay_view.show(app.sign.week, app.cursor.minute)
-  sign_lines("Sign", app.sign)
+  sign_heading("Sign", app.sign)
+  sign_lines(app.sign)
   review_view.hint(app.suggestions)
   help(app)
 }
 
 // Shows the grid and the sign as they would be, with the changes marked.
-fn review(app: App, index: Size, columns: Size) {
+fn review(app: App, index: Size, columns: Size, rows: Size) {
   suggestion = app.suggestions[index]
-  grid_and_legend(app, suggestion.after.week, review_view.changed_slots(suggestion), columns)
+  changes = review_view.change_rows(suggestion, columns)
+
+  // She has to see every change, so the sign's heading gives way to a long list, or else the grid.
+  var spare_rows = rows - changes.size - least_review_rows
+  if spare_rows >= grid_view.height {
+    grid_and_legend(app, suggestion.after.week, review_view.changed_slots(suggestion), columns)
+    spare_rows -= grid_view.height
+  }
+
   heading(review_view.title(suggestion, index, app.suggestions.size))
-  review_view.changes(suggestion)
-  sign_lines("The sign would be", suggestion.after)
+  review_view.show_changes(changes)
+  if spare_rows > 0 { sign_heading("The sign would be", suggestion.after) }
+  sign_lines(suggestion.after)
   ui.label("y approve  v next suggestion  Esc keep the rules as they are", style: bold)
 }
 
@@ -228,8 +239,11 @@ fn legend_row(key: Str, key_style: Style, title: Str, samples: [Rule]) {
   ui.styled_text(runs, wraps: false)
 }
 
-fn sign_lines(title: Str, sign: Sign) {
+fn sign_heading(title: Str, sign: Sign) {
   heading("{title}: {sign.line_count().with_noun("line", "lines")}")
+}
+
+fn sign_lines(sign: Sign) {
   if sign.line_count() == 0 {
     return ui.canvas(
       (edit frame) => frame.put(0, 0, "The curb is free all week, so it needs no sign.", dim)

@@ -29,9 +29,7 @@ fn Editor.sign(edit self) -> Text { sign_on(press(edit @state, "", (120, 40)).te
 fn Editor.arrive(edit self, when: Str) -> Text {
   (day, some(time)) = when.cut(' ') else panic("{when} has no time")
   minute = screens.day_named(day) * 1440 + screens.time_named(time)
-  edit app = @state.document.app
-  while app.cursor.minute != minute { app.apply(:move(:minutes(1))) }
-  @press("")
+  screens.screen_at(edit @state, minute, (80, 18))
 }
 
 fn expect_rows(screen: Str, drivers: [Text], told: Str) {

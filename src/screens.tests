@@ -5,7 +5,7 @@ import extra/tui
 import ./document { Document }
 import ./sighting
 import ./view
-import ./week { Week }
+import ./week { Minute, Week }
 
 pub const left = "\x1b[D"
 pub const right = "\x1b[C"
@@ -45,6 +45,17 @@ pub fn wait(edit session: ui.Session, edit state: view.State) -> tui.Frame {
     frame = render(edit session, edit state)
     session.advance(session.next_timeout() else return frame)
   }
+}
+
+// Takes the cursor to this minute, and returns the screen.
+pub fn screen_at(edit state: view.State, arrival: Minute, size: (Int, Int) = (80, 24)) -> Text {
+  edit app = state.document.app
+  while app.cursor.slot() != arrival / 30 { app.apply(:move(:half_hours(1))) }
+  while app.cursor.minute != arrival {
+    app.apply(:move(:minutes(if app.cursor.minute < arrival { 1 } else { -1 })))
+  }
+
+  press(edit state, "", size).text()
 }
 
 // Returns the row that begins with these words, with single spaces.

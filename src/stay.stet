@@ -171,3 +171,30 @@ pub proof fn never_towed(week: Week, driver: Driver, arrival: Minute, minute: In
     driver == :paying or (driver == :permit_holder and permits == :exempt)
   }
 }
+
+// Nor does anyone outstay a posted limit, but for a permit holder where it says that they may.
+pub proof fn never_overstays(week: Week, driver: Driver, arrival: Minute, first: Int, last: Int) {
+  require arrival <= first <= last and is_before(last, leave_by(week, driver, arrival))
+  require every minute in first..=last {
+    without_exemption(rule_at(week, minute)) == without_exemption(rule_at(week, last))
+      and not (driver == :permit_holder and says_exempt(rule_at(week, minute)))
+  }
+
+  claim if minutes_allowed(rule_at(week, last)) is some(limit) { last - first < limit }
+}
+
+// Giving exemptions, anywhere, changes no one else's deadline, and never hurries a permit holder.
+pub proof fn exemptions_hurt_nobody(before: Week, after: Week, driver: Driver, arrival: Minute) {
+  require every slot in 0..336 {
+    before.rules[slot] == after.rules[slot]
+      or before.rules[slot] == without_exemption(after.rules[slot])
+  }
+
+  claim if driver != :permit_holder {
+    leave_by(after, driver, arrival) == leave_by(before, driver, arrival)
+  }
+
+  claim if leave_by(after, driver, arrival) is some(deadline) {
+    not is_before(deadline.minute, leave_by(before, driver, arrival))
+  }
+}

@@ -1,6 +1,7 @@
 import system { FakeDisk }
 import ./samples { Stroke, hours, mon, ordinary_curb, painted_with, week_of }
-import ./screens { day_named, press, row, state_with, time_named }
+import ./screens { day_named, row, screen_at, state_with, time_named }
+import ./statement
 
 with Fs, Disk = FakeDisk.new()
 
@@ -75,13 +76,7 @@ const drivers: List<(Text, Driver)> = [
 fn expect_told_the_truth(week: Week, arrivals: [Minute]) {
   var state = state_with(week)
   for arrival in arrivals {
-    edit app = state.document.app
-    while app.cursor.slot() != arrival / 30 { app.apply(:move(:half_hours(1))) }
-    while app.cursor.minute != arrival {
-      app.apply(:move(:minutes(if app.cursor.minute < arrival { 1 } else { -1 })))
-    }
-
-    screen = press(edit state, "").text()
+    screen = screen_at(edit state, arrival)
     title = row(screen, "Arriving")
     (when, some(rule)) = title.trim_prefix("Arriving ").cut_text(": ") else panic("it has no rule")
     expect read_deadline(when.words().list(), 0) == arrival
@@ -150,4 +145,25 @@ test "the longest words fit on the screen, for a stay of more than a week" {
     13 * 60 + 1,
     10_079,
   ])
+}
+
+test "exemptions change no word of the rows of the drivers who have no permit" (
+  strokes: List<Stroke>,
+  zone: statement.Period,
+  arrivals: [Minute; 4],
+) {
+  var plain = painted_with(strokes.first_items(4))
+  for edit rule in plain.rules { rule = rule.with_permits(:not_exempt) }
+  var exempted = copy plain
+  for slot in zone.slots() {
+    exempted.rules[slot] = plain.rules[slot].with_permits(:exempt)
+  }
+
+  var before = state_with(plain), after = state_with(exempted)
+  for arrival in arrivals {
+    (old_screen, new_screen) = (screen_at(edit before, arrival), screen_at(edit after, arrival))
+    for name in ["Not paying", "Paying", "Delivery"] {
+      expect row(new_screen, name) == row(old_screen, name)
+    }
+  }
 }

@@ -51,8 +51,7 @@ fn Window.quit(take self) {
 }
 
 // The longest sign there is: a line for each half hour, with no two neighbors alike.
-fn ragged_sign() -> Text {
-  rules = ["NO PARKING", "PERMIT ONLY", "PAID PARKING", "1 HR PAID PARKING", "LOADING ONLY"]
+fn ragged_sign(rules: [Str]) -> Text {
   var sign = "", generator = random.new(1), rule = 0
   for day in ["MON", "TUE", "WED", "THU", "FRI", "SAT", "SUN"] {
     for time in 0..48 {
@@ -74,7 +73,8 @@ fn main() {
   run([("", "needs no sign"), ("n", "NO PARKING: MON, 9AM-9:30AM"), ("s", "(saved)")])
   if io.read_text("sign.txt") != one_rule { panic("it saved another sign") }
 
-  io.save("sign.txt", ragged_sign())
+  rules = ["NO PARKING", "PERMIT ONLY", "PAID PARKING", "1 HR PAID PARKING", "LOADING ONLY"]
+  io.save("sign.txt", ragged_sign(rules))
   run([("", "Tip:"), ("v", "Suggestion 1 of"), ("y", "(unsaved changes)"), ("s", "(saved)")])
   run([("", "(saved)")])
 
@@ -97,8 +97,26 @@ fn main() {
   window.quit()
   if io.read_text("sign.txt") != saved { panic("an s after the warning didn't save her sign") }
 
+  check_permit_zone()
   check_names()
   check_pipe()
+}
+
+// The most ragged street joins a permit zone, and leaves it again.
+fn check_permit_zone() {
+  rules = ["NO PARKING", "15 MIN PAID PARKING", "2 HR PARKING", "2 HR PARKING, PERMITS EXEMPT"]
+  io.save("birch.txt", ragged_sign(rules))
+  whole_week = "\x1b[H \x1b[F{"\x1b[B".repeat(6)}"
+  for is_exempt in [true, false] {
+    run([("", "Arriving"), ("{whole_week}e", "(unsaved changes)"), ("s", "(saved)")], "birch.txt")
+    sign = io.read_text("birch.txt")
+    for name in ["15 MIN PAID PARKING", "2 HR PARKING"] {
+      if sign.contains("{name}, PERMITS EXEMPT:") != is_exempt
+          or sign.contains("{name}:") == is_exempt {
+        panic("e didn't reach all of {name}")
+      }
+    }
+  }
 }
 
 // Nobody writes to this pipe, so reading it would wait forever.

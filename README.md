@@ -55,8 +55,10 @@ Time that no line mentions is free. Hours belong to the day that they start on. 
 
 ## How sure it is
 **Proved,** and where each proof stops
-- For any grid, driver and minute of arrival, the leave-by time is the first minute at which staying would break a rule, and if there's none, staying never would. So a driver who obeys it is never in a no-parking period, or in one that's kept for someone else. The proof has its own list of who may park and how long each limit lasts. The words that show the time are only tested.
-- The grid changes only by painting, undoing or approving. Painting alters just the selected half hours. Approving gives exactly the grid of the suggestion under review, and does nothing if there isn't one. What each key does, which half hours a block selects and which rule a brush paints are only tested.
+- For any grid, driver and minute of arrival, the leave-by time is the first minute at which staying would break a rule, and if there's none, staying never would. So a driver who obeys it is never in a no-parking period, or in one that's kept for someone else. The proof has its own list of who may park, who is exempt and how long each limit lasts. The words that show the time are only tested.
+- A driver who obeys that time never outstays a limit, or stands in a paid period without paying, except a permit holder in half hours that the grid marks exempt.
+- Giving exemptions, to any half hours of any grid, never changes the leave-by time of a driver without a permit, and never makes a permit holder's earlier.
+- The grid changes only by painting (which includes `e`), undoing or approving. Painting alters just the selected half hours. `e` alters only the exemption of the paid and time-limited ones: all get it if any lacked it, and otherwise all lose it. Approving gives exactly the grid of the suggestion under review, and does nothing if there isn't one. What each key does, which half hours a block selects, when it ends and which rule a brush paints are only tested.
 - Undo gives back the grid from before the latest change that hasn't been undone, and does nothing if there isn't one.
 - A suggestion's list of changes has every half hour that would change and no other, each with its rule before and after. Putting the list into words on the screen is only tested.
 - The editor starts only if the file on the command line, or sign.txt, was missing or could be read as a sign. Nothing but a save writes a file. That the terminal library hands the editor's state from key to key is only tested.
@@ -71,7 +73,7 @@ Time that no line mentions is free. Hours belong to the day that they start on. 
 
 **Only tested**
 - That the words mean to a person what the reading code takes them to mean.
-- The leave-by words. Every day and time, and every length of stay, is read back. On drawn grids, each driver's row is read off the screen and compared with the proved time.
+- The leave-by words. Every day and time, and every length of stay, is read back. On drawn grids, each driver's row is read off the screen and compared with the proved time, and the rows of drivers without a permit are compared with and without exemptions.
 - That approving does what the screen lists, which is read off the smallest window, and that `y` does nothing until the suggestion has been drawn, even if it was typed during a slow key. The program can't tell when a remote terminal shows what it drew.
 - That the warning is drawn and stays up, and that `s` does nothing until half a second after it has been drawn. Two windows and edits by hand take drawn turns on one file, and are compared with a model after every key.
 - That her own failed save brings no warning.

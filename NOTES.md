@@ -1,7 +1,8 @@
 # Notes
 
 ## Open questions
-- **Should an `s` that's ignored start the half second again?** It doesn't now, since you asked for half a second from when the warning is drawn. So if `s` is held down until it repeats, it replaces the other sign once that time is up. Starting again would stop most of that, but impatient taps would then never save.
+- **Should `y` take a tip that says `and 2 more`?** It doesn't now. That row gives only the first change, and the others may be on other days and to other rules, so taking it would break rule 4. The row reads as you asked, and `y` changes nothing and says to press `v`. If the count is enough for you, rule 4 needs new words.
+- **Should `y` wait for you to read a new tip, as `s` does after a warning?** It doesn't now, and only needs the tip to have been drawn. So a double tap, or a `y` that's held down, can take the next tip too. Each takes one `u` to undo.
 
 ## Rules that must always hold
 1. Reading my sign back gives exactly my grid, with every limit and exemption, even where a period crosses midnight or the end of the week.
@@ -25,7 +26,7 @@
 - Only paid and time-limited half hours can exempt permits. A permit holder parks in those as in free time, so their limit starts no earlier than the end of the exemption.
 - The other three drivers' rows read as they would with no exemptions on the grid. Their limit runs on where only the exemption begins or ends, and their rows name a rule without it. The Arriving row gives the whole name.
 - `e` acts on the paid and time-limited half hours that are selected. If any lacks the exemption they all get it, and otherwise they all lose it. It counts as painting. If there are none, it changes nothing, keeps the block and says why. Painting over a half hour drops its exemption.
-- The reason that `w` or `e` did nothing takes the place of the bottom row, until she next moves, selects, paints, undoes, chooses a limit or presses `v`, `y` or Esc.
+- The reason that `w`, `e` or `y` did nothing takes the place of the bottom row, until she next moves, selects, paints, undoes, chooses a limit, takes a tip or presses `v` or Esc.
 - A leave-by day is the first of that name from the day of arrival on, and "next" means the one a week after that.
 - A small change alters at most an hour of any day, and three hours of the week. Giving or taking an exemption counts like any other change.
 - Strictest first means no parking, loading, permit, paid, time-limited, free. Within a kind, the shortest limit comes first and no limit comes last, and at the same limit the rule without the exemption comes first. A rule's lines stay together. This goes for the screen, a suggestion and the file.
@@ -35,6 +36,9 @@
 - A curb that's always free has a sign of no lines, which is saved as an empty file.
 - A suggestion may loosen a rule or tighten it. On a sign of more than about ten lines, only the smallest ideas are tried.
 - A suggestion moves the start or the end of a period, on one day or on all the days that share it, or repeats a short period on other days, or drops a line, or gives two lines the same hours. Other small changes aren't looked for, so the tips may miss a saving.
+- The tip is the first suggestion. Its one row gives the hours of its first change, the rule that they'd get, and how many more changes there are.
+- `y` in the editor takes the tip as `v` and then `y` would, and one `u` takes that back. The cursor, any block and the chosen limit stay, and nothing is saved. With no tip, or at the question about quitting, it changes nothing.
+- Because of rule 4, `y` takes a tip only if its row has shown the whole change. If the tip has more changes, `y` says to press `v`. It's ignored if the window cuts off the hours or the rule's name, which one of 80 by 18 never does. It's also ignored if it's typed before that tip has been drawn, or within a millisecond of that. The tip has to be drawn again after a suggestion's view or the question about quitting.
 - A window smaller than 80 by 18 may cut things off.
 - A suggested change that's too wide for the window takes two rows. If the list then has no room under the grid, the grid and its legend are left out while that suggestion is shown. If it only just fits, the heading above the sign is left out.
 - While a suggestion is shown, only `y`, `v`, Esc, scrolling and Ctrl-C work. It can't be approved in a window smaller than 80 by 18, which might hide its changes. A `y` that's typed before the suggestion has been drawn, or within a millisecond of that, is ignored.
@@ -44,7 +48,7 @@
 - Saving replaces the whole file with the program's own wording. If it's no longer a sign, or can't be read, the save fails and says why, and she can move the file away and save again.
 - Another sign is one whose grid is neither on this window's screen nor the one that it last saved (or opened, if it hasn't saved). Wording and order don't count, but an exemption does, and a missing file has nothing to lose. An empty file is a sign, so one that appears after she began a new sign is another sign too.
 - A save that finds another sign writes nothing, and warns on the top row until she next tries to save. That save replaces the file if it still holds that grid, and warns afresh if it holds yet another. If it fails, the warning is used up. "Save and quit" warns in the same way, and stays in the editor.
-- An `s` that's typed before the warning has been drawn, or within half a second of that, is ignored, even if the program was busy and comes to it later. Keys that she types meanwhile don't start the half second again, but a fresh warning does. At the question about quitting, it just closes the question.
+- An `s` that's typed before the warning has been drawn, or within half a second of that, is ignored, even if the program was busy and comes to it later. Keys that she types meanwhile, even an ignored `s`, don't start the half second again, but a fresh warning does. At the question about quitting, it just closes the question.
 - If a save fails after it has replaced the file, that grid counts as the one last saved, and brings no warning. If the file couldn't be read back just then either, nothing shows whose sign it holds, so rule 9 comes before rule 10, and she may be warned.
 - A change that another program makes to the file in the instant between a save's look and its write may be lost.
 - `q` asks first if there are unsaved changes. After a warning or a failed save, the sign counts as unsaved until a save works, even if she undoes. Ctrl-C or a signal saves nothing, and prints an unsaved sign to standard output.

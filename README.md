@@ -23,7 +23,7 @@ Sign: 5 lines ──────────────────────
  R  PERMIT ONLY: DAILY, 10PM-6AM NEXT DAY
  P  2 HR PAID PARKING: MON-FRI, 9AM-8PM (EXCEPT AS ABOVE)
  P  2 HR PAID PARKING: SAT, 9:30AM-8PM
-Tip: changing SAT, 9AM-9:30AM saves 1 line. v to view
+Tip: SAT, 9AM-9:30AM → 2 HR PAID PARKING saves 1 line. y approve  v view
 ```
 
 | Key | What it does |

@@ -1,7 +1,7 @@
 // Points out suggestions, and lists what one would change before the officer approves it.
 import extra/term_ui as ui
 import extra/tui { Style }
-import ./simplify { Suggestion }
+import ./simplify { Change, Suggestion }
 import ./slot_set { SlotSet }
 import ./wording { period_text }
 
@@ -22,10 +22,12 @@ pub fn hint(suggestions: [Suggestion]) {
   changes = best.changes()
   more = if changes.size > 1 { " and {changes.size - 1} more" } else { "" }
   ui.label(
-    "Tip: changing {period_text(changes[0].when())}{more} saves {lines_saved(best)}. v to view",
+    "{tip_start(changes[0])}{more} saves {lines_saved(best)}. y approve  v view",
     style: highlight,
   )
 }
+
+fn tip_start(change: Change) -> Text { "Tip: {period_text(change.when())} → {change.to.heading()}" }
 
 pub fn title(suggestion: Suggestion, index: Size, count: Size) -> Text {
   "Suggestion {index + 1} of {count}: saves {lines_saved(suggestion)}, but alters these rules"

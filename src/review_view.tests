@@ -152,7 +152,7 @@ test "y approves just if she has waited with that suggestion on the screen" (tur
 
   for turn in turns.first_items(8) {
     if turn.waits {
-      has_seen = wait(edit session, edit state).text().contains(" → ")
+      has_seen = wait(edit session, edit state).text().contains("but alters these rules")
     }
 
     session.advance(1s)

@@ -206,7 +206,7 @@ test "a warning counts as unsaved, and stays through an undo, a suggestion and a
   for keys in ["v", "\x1b", "u", "q"] {
     b.press(keys)
     expect b.top_row() == warning
-    expect b.screen.contains("y approve") == (keys == "v") and b.is_asking() == (keys == "q")
+    expect b.screen.contains("Suggestion 1") == (keys == "v") and b.is_asking() == (keys == "q")
   }
 }
 

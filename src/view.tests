@@ -117,7 +117,7 @@ test "a change that would save a line is pointed out" {
   expect not screen_after("{working_hours}p").contains("Tip")
   screen = screen_after(early_wednesday)
   expect screen.contains("Sign: 2 lines")
-  expect row(screen, "Tip") == "Tip: changing WED, 8:30AM-9AM saves 1 line. v to view"
+  expect row(screen, "Tip") == "Tip: WED, 8:30AM-9AM → FREE PARKING saves 1 line. y approve v view"
 }
 
 test "a review lists the change, marks it, and shows the sign that would result" {
@@ -247,7 +247,7 @@ test "only a brush, e, u or a y that could be seen alters the grid, and s saves 
     _ = press(edit state, key_for(pressed), size)
 
     may_alter = (is_editing and pressed is :paint | :exempt | :undo)
-      or (pressed == :approve and screen.contains(" → "))
+      or (pressed == :approve and screen.contains("but alters these rules"))
     expect may_alter or state.document.app.sign.week == week
 
     if pressed == :save and (is_editing or is_asking) {

@@ -27,9 +27,9 @@ pub type Command =
   | toggle_exemption
   | undo
   | review   // Shows the first suggestion, or the next.
-  | approve  // Makes the change that's being shown.
+  | approve  // Makes the change that's being shown, or in the editor takes the tip.
 
-pub type Refusal = no_limit_chosen | nothing_to_exempt
+pub type Refusal = no_limit_chosen | nothing_to_exempt | tip_has_more
 
 const monday_morning = 9 * 60
 
@@ -41,7 +41,7 @@ pub type App {
   pub readonly cursor: Cursor = Cursor(monday_morning),
   // The limit for the next loading, paid or time-limited period that's painted.
   pub readonly limit: Limit = :unlimited,
-  // Why the latest command painted nothing.
+  // Why the latest command changed nothing.
   pub readonly refusal: Refusal? = none,
   // Earlier grids, the latest last. The state is copied for each key, so they're shared.
   history: List<Frozen<Week>> = [],
@@ -64,9 +64,27 @@ pub fn App.apply(edit self, command: Command) {
     @sign.week == if command == :approve { shown.after.week } else { old @sign.week }
   }
 
-  // At any other time, it changes only by painting or undoing.
-  claim if old @reviewing is none and command is not (:paint(_) | :toggle_exemption | :undo) {
+  // At any other time, it changes only by painting, undoing or taking the tip.
+  claim if old @reviewing is none
+      and command is not (:paint(_) | :toggle_exemption | :undo | :approve) {
     @sign == old @sign
+  }
+
+  // The tip is the first suggestion, which is also the one that a review begins with. It's taken
+  // just if it has no change but the one that its row gives, and she stays where she is.
+  claim if old @reviewing is none and command == :approve {
+    @reviewing is none
+      and @cursor == old @cursor
+      and @limit == old @limit
+      and if (old @suggestions).first() is some(tip) and tip.changes().size <= 1 {
+        @sign.week == tip.after.week
+      } else {
+        @sign == old @sign
+      }
+  }
+
+  claim if old @reviewing is none and command == :review {
+    @under_review() == (old @suggestions).first()
   }
 
   // Painting sets the selected half hours, and simplifies nothing else along the way.
@@ -128,8 +146,14 @@ pub fn App.apply(edit self, command: Command) {
     :toggle_exemption => @toggle_exemption()
     :undo => @undo()
     :review => if not @suggestions.is_empty() { @reviewing = 0 }
-    :approve => {}
+    :approve => @take_tip()
   }
+}
+
+// The tip's row gives only its first change, and she can't approve what she hasn't been shown.
+fn App.take_tip(edit self) {
+  tip = @suggestions.first() else return
+  if tip.changes().size > 1 { @refusal = :tip_has_more } else { @change_to(tip.after.week) }
 }
 
 spec fn is_painted(before: Week, slots: [Slot], rule: Rule, after: Week) -> Bool {

@@ -13,10 +13,15 @@ fn after(commands: [Command]) -> App {
 
 test "a suggestion changes nothing until it's been shown and approved" {
   expect after([]).suggestions.size == 2
-  expect after([:approve]).sign.week == early_wednesday
   expect after([:review]).sign.week == early_wednesday
-  expect after([:review, :cancel, :approve]).sign.week == early_wednesday
+  expect after([:review, :cancel]).sign.week == early_wednesday
   expect after([:review, :approve]).sign.week == tidy
+}
+
+test "outside a review, approving takes the tip, whichever suggestion was viewed last" {
+  expect after([:approve]).sign.week == tidy
+  expect after([:review, :review, :cancel, :approve]).sign.week == tidy
+  expect after([:approve, :approve, :undo]).sign.week == early_wednesday
 }
 
 test "review goes through the suggestions, and round again" {

@@ -112,6 +112,14 @@ test "a y approves as soon as the suggestion has been drawn" {
   expect Fs.files["sign.txt"] == "PERMIT ONLY: MON-FRI, 9AM-6PM\n"
 }
 
+test "a y that's typed ahead doesn't take a tip that was never drawn" {
+  Fs.files["sign.txt"] = copy late_friday.bytes
+  Stdin.after(2s, "sq")
+  expect run_with(each("ny", "nyy")) == 0
+  expect Fs.files["sign.txt"].starts_with("NO PARKING: MON, 9AM-9:30AM\n")
+  expect Fs.files["sign.txt"].contains("FRI, 9:30AM-6PM")
+}
+
 test "nothing is written unless she saves" {
   Fs.files["sign.txt"] = copy nights.bytes
   expect run_with(each("q", "nqd", "nuq")) == 0 and Fs.files["sign.txt"] == nights

@@ -9,6 +9,9 @@ import ./wording { period_text }
 const min_columns = 80
 const min_rows = 18
 
+// The tip is on this row, counting from 1, when the sign above it has the least room.
+const tip_row = 17
+
 const highlight = Style { color: :yellow, bold: true }
 
 pub fn fits(columns: Size, rows: Size) -> Bool { columns >= min_columns and rows >= min_rows }
@@ -18,13 +21,21 @@ pub fn too_small() {
 }
 
 pub fn hint(suggestions: [Suggestion]) {
-  best = suggestions.first() else return
+  if tip_text(suggestions) is some(tip) { ui.label(tip, style: highlight) }
+}
+
+pub fn tip_text(suggestions: [Suggestion]) -> Text? {
+  best = try suggestions.first()
   changes = best.changes()
   more = if changes.size > 1 { " and {changes.size - 1} more" } else { "" }
-  ui.label(
-    "{tip_start(changes[0])}{more} saves {lines_saved(best)}. y approve  v view",
-    style: highlight,
-  )
+  "{tip_start(changes[0])}{more} saves {lines_saved(best)}. y approve  v view"
+}
+
+// Whether the window shows a tip as far as the end of its rule's name. A row that's cut off loses
+// its last column to an ellipsis.
+pub fn shows_tip(suggestions: [Suggestion], columns: Size, rows: Size) -> Bool {
+  best = suggestions.first() else return false
+  rows >= tip_row and columns > tip_start(best.changes()[0]).char_count()
 }
 
 fn tip_start(change: Change) -> Text { "Tip: {period_text(change.when())} → {change.to.heading()}" }

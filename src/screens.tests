@@ -21,7 +21,7 @@ pub fn press(edit state: view.State, keys: Str, size: (Int, Int) = (80, 24)) -> 
   var session = ui.Session.new(size)
 
   // A new session has a new clock.
-  (state.suggestion, state.warning) = (sighting.unseen, sighting.unseen)
+  (state.suggestion, state.tip, state.warning) = (sighting.unseen, sighting.unseen, sighting.unseen)
   for index, others in keys.split('y').list() {
     if index > 0 {
       _ = wait(edit session, edit state)

@@ -1,5 +1,5 @@
-// Tells a key that was typed with a suggestion or a warning on the screen from one that was typed
-// ahead.
+// Tells a key that was typed with a suggestion, a tip or a warning on the screen from one that was
+// typed ahead.
 //
 // The keys that are waiting are handled at one moment, along with any timer that's due, and then a
 // frame is drawn. So if a timer goes off at a moment that has no key, there was none left waiting,
@@ -11,7 +11,7 @@ const pause = 1ms
 // How long a warning has to be on the screen before a key can answer it.
 const time_to_read = 500ms
 
-// A warning goes through all four in turn. A suggestion begins at `waiting`.
+// A warning goes through all four in turn. A suggestion or a tip begins at `waiting`.
 pub type Sighting =
   | being_drawn(since: Duration)
   | being_read(since: Duration)

@@ -2,7 +2,7 @@
 import io
 import system { FakeDisk }
 import ./document { Document }
-import ./screens { press }
+import ./screens { left, press, right, row, sign_on }
 import ./view
 
 with Fs, Disk, FileInfo, FileControl = FakeDisk.new()
@@ -12,6 +12,14 @@ const late_saturday = """
   2 HR PAID PARKING: SAT, 9:30AM-8PM
   """
 const saturday_tip = "Tip: SAT, 9AM-9:30AM → 2 HR PAID PARKING saves 1 line. y approve  v view"
+const six_days = "2 HR PAID PARKING: MON-SAT, 9AM-8PM"
+
+const four_lines = """
+  NO PARKING: MON-THU, 4PM-6PM
+  NO PARKING: FRI, 4:30PM-6PM
+  PAID PARKING: SAT, 9AM-NOON
+  PAID PARKING: SUN, 10AM-NOON
+  """
 
 const three_late_days = """
   PERMIT ONLY: MON-THU, 9AM-6PM
@@ -27,6 +35,9 @@ fn Editor.new(sign: Str, size: (Int, Int) = (100, 24)) -> Editor {
 
 // Returns the screen.
 fn Editor.press(edit self, keys: Str) -> Text { press(edit @state, keys, @size).text() }
+
+// The sign on the screen, once the window is large enough for all of it.
+fn Editor.sign(edit self) -> Text { sign_on(press(edit @state, "", (120, 40)).text()).trim() }
 
 fn tip_on(screen: Str) -> Text? {
   line = try screen.lines().first_where(line => line.starts_with("Tip"))
@@ -49,4 +60,90 @@ test "a narrow window cuts the tip off, and it keeps to one row" {
   expect editor.press("").lines()[22..] is [tip, help]
     and tip == "Tip: SAT, 9AM-9:30AM → 2 HR P…"
     and help.starts_with("Arrows move")
+}
+
+test "y takes the tip and saves nothing, and one u gives it back" {
+  var editor = Editor(late_saturday, each((100, 24), (80, 18)))
+  screen = editor.press("y")
+  expect editor.sign() == six_days and tip_on(screen) is none
+  expect screen.starts_with("Curb sign (unsaved changes)")
+    and io.read_text("elm.txt") == late_saturday
+  expect tip_on(editor.press("u")) == saturday_tip and editor.sign() == late_saturday
+  _ = editor.press("ys")
+  expect io.read_text("elm.txt") == "{six_days}\n"
+}
+
+test "y takes the tip, and not the suggestion that she saw last" {
+  var editor = Editor(late_saturday)
+  screen = editor.press("v")
+  expect screen.contains("SAT, 9AM-9:30AM: FREE PARKING → 2 HR PAID PARKING")
+  expect screen.contains("Suggestion 1 of 2") and editor.press("v").contains("Suggestion 2 of 2")
+  expect sign_on(editor.press("\x1b")).trim() == late_saturday
+  expect sign_on(editor.press("y")).trim() == six_days
+}
+
+test "the next tip follows, and each has its own undo" {
+  var editor = Editor(four_lines)
+  expect tip_on(editor.press(""))
+    == "Tip: FRI, 4PM-4:30PM → NO PARKING saves 1 line. y approve  v view"
+  expect tip_on(editor.press("y"))
+    == "Tip: SAT, 9AM-10AM → FREE PARKING saves 1 line. y approve  v view"
+  three_lines = editor.sign()
+  expect three_lines.lines().size == 3 and tip_on(editor.press("y")) is none
+  expect editor.sign() == "NO PARKING: MON-FRI, 4PM-6PM\nPAID PARKING: SAT & SUN, 10AM-NOON"
+  for sign in [three_lines, four_lines] { expect sign_on(editor.press("u")).trim() == sign }
+}
+
+test "the drivers' rows show the new rules at once" {
+  var editor = Editor("""
+    PERMIT ONLY: MON-SAT, 10PM-6AM NEXT DAY
+    PERMIT ONLY: SUN, 10PM-5:30AM NEXT DAY
+    """)
+  before = editor.press(left.repeat(7))
+  expect tip_on(before) == "Tip: MON, 5:30AM-6AM → PERMIT ONLY saves 1 line. y approve  v view"
+  expect row(before, "Paying") == "Paying Leave by MON 10PM 16h 30m PERMIT ONLY begins"
+
+  after = editor.press("y")
+  expect sign_on(after) == "PERMIT ONLY: DAILY, 10PM-6AM NEXT DAY\n"
+  expect after.contains("Arriving MON 5:30AM: PERMIT ONLY")
+    and after.contains("MON {"R".repeat(12)}·")
+  expect row(after, "Paying") == "Paying May not park"
+}
+
+test "y does nothing without a tip, and can give an exemption back" {
+  residential = "2 HR PARKING, PERMITS EXEMPT: MON-FRI, 8AM-6PM"
+  var editor = Editor(residential)
+  opened = editor.press("")
+  expect tip_on(opened) is none and opened.starts_with("Curb sign (saved)")
+  expect editor.press("y") == opened
+  expect tip_on(editor.press("e"))
+    == "Tip: MON, 9AM-9:30AM → 2 HR PARKING, PERMITS EXEMPT saves 1 line. y approve  v view"
+  expect row(editor.press("y"), "Permit holder") == "Permit holder No need to leave"
+  expect editor.sign() == residential
+}
+
+test "y keeps the block and the limit, and does nothing at the question about quitting" {
+  var editor = Editor(late_saturday)
+  expect row(editor.press("t {right}y"), "Selected").starts_with("Selected MON, 9AM-10AM.")
+  expect editor.sign() == six_days
+
+  loading = "15 MIN LOADING ONLY: MON, 9AM-10AM\n{six_days} (EXCEPT AS ABOVE)"
+  expect tip_on(editor.press("l")) is not none and editor.sign() == loading
+  expect editor.press("qy").contains("The sign isn't saved")
+  expect sign_on(editor.press("\x1b")).trim() == loading
+}
+
+test "a tip that doesn't show all of its changes isn't taken until she has viewed them" {
+  var editor = Editor(three_late_days, (80, 18))
+  expect row(editor.press(" y"), "Nothing changed").ends_with("Press v to see them.")
+  expect editor.sign() == three_late_days
+  expect editor.press("vy").contains("Selected MON, 9AM-9:30AM.")
+  expect editor.sign() == "PERMIT ONLY: DAILY, 9AM-6PM"
+}
+
+test "in any window, y takes the tip just if its hours and its rule's whole name are there" {
+  var editor = Editor(late_saturday, (each(1, 20, 39, 40, 41, 42, 79, 80), each(1, 15, 16, 17, 18)))
+  is_shown = editor.press("").contains("SAT, 9AM-9:30AM → 2 HR PAID PARKING")
+  _ = editor.press("y")
+  expect editor.sign() == if is_shown { six_days } else { late_saturday }
 }

@@ -24,6 +24,7 @@ pub data State {
   document: Document,
   is_confirming_quit: Bool = false,
   suggestion: Sighting = unseen,
+  tip: Sighting = unseen,
   warning: Sighting = unseen,
 }
 
@@ -65,6 +66,7 @@ table brush_help(brush: Brush) -> (Str, Str, Rule) {
 table refusal_text(refusal: Refusal) -> Str {
   :no_limit_chosen   => "Nothing painted: choose a limit with t, and then press w."
   :nothing_to_exempt => "Nothing changed: only paid and time-limited hours can exempt permits."
+  :tip_has_more      => "Nothing changed: the tip has more changes than it shows. Press v to see them."
 }
 
 // This runs several times for each key, so it changes the state only inside a handler.
@@ -80,7 +82,7 @@ pub fn show(edit state: State) {
     false
   })
 
-  body(edit state.document.app, edit state.suggestion)
+  body(edit state.document.app, edit state.suggestion, edit state.tip, state.is_confirming_quit)
 
   // During a review, the sign on the screen isn't the one that would be saved.
   if state.document.app.reviewing is none {
@@ -143,16 +145,22 @@ fn quit_dialog(edit state: State) {
   })
 }
 
-fn body(edit app: App, edit sighting: Sighting) {
+fn body(edit app: App, edit suggestion: Sighting, edit tip: Sighting, is_covered: Bool) {
   ui.with_size((columns, rows) => {
     // She can't approve what she can't see.
-    is_hidden = app.reviewing is not none and not review_view.fits(columns, status_rows + rows)
-    sighting.watch("suggestion", is_on_screen: app.reviewing is not none and not is_hidden)
+    is_reviewing = app.reviewing is not none
+    is_hidden = is_reviewing and not review_view.fits(columns, status_rows + rows)
+    has_tip = review_view.shows_tip(app.suggestions, columns, status_rows + rows)
+    suggestion.watch("suggestion", is_on_screen: is_reviewing and not is_hidden)
+    tip.watch("tip", is_on_screen: has_tip and not is_reviewing and not is_covered)
     ui.on_event(event => {
-      was_seen = sighting.note_key()
+      was_seen = if is_reviewing { suggestion.note_key() } else { tip.note_key() }
       command = command_in(event) else return false
-      if command == :review { sighting.start_again() }
+      if command == :review { suggestion.start_again() }
+
+      earlier_tip = review_view.tip_text(app.suggestions)
       if command != :approve or was_seen { app.apply(command) }
+      if review_view.tip_text(app.suggestions) != earlier_tip { tip.start_again() }
       true
     })
 

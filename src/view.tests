@@ -129,8 +129,8 @@ test "a review lists the change, marks it, and shows the sign that would result"
 }
 
 test "only y approves, and u takes it back" {
-  expect screen_after("{early_wednesday}vy").contains("Sign: 1 line")
-  expect screen_after("{early_wednesday}{each("y", "vyu", "v\x1by")}").contains("Sign: 2 lines")
+  expect screen_after("{early_wednesday}{each("vy", "y", "v\x1by")}").contains("Sign: 1 line")
+  expect screen_after("{early_wednesday}{each("yu", "vyu", "v\x1b")}").contains("Sign: 2 lines")
   expect screen_after("{early_wednesday}v{each("\r", " ", "n", "f", "w", "e", "u")}\x1b")
     == screen_after(early_wednesday)
 }
@@ -169,7 +169,7 @@ test "a sign that hasn't been approved isn't saved" {
 
 test "no key paints while she's asked about quitting" {
   expect screen_after("nq").contains("The sign isn't saved")
-  expect screen_after("nqfuv\x1b") == screen_after("n")
+  expect screen_after("nqfuvy\x1b") == screen_after("n")
 }
 
 test "the pointer on the hours never leaves half of a label" {
@@ -246,8 +246,9 @@ test "only a brush, e, u or a y that could be seen alters the grid, and s saves 
 
     _ = press(edit state, key_for(pressed), size)
 
+    has_whole_tip = is_editing and screen.contains("Tip:") and not screen.contains(" more saves")
     may_alter = (is_editing and pressed is :paint | :exempt | :undo)
-      or (pressed == :approve and screen.contains("but alters these rules"))
+      or (pressed == :approve and (has_whole_tip or screen.contains("but alters these rules")))
     expect may_alter or state.document.app.sign.week == week
 
     if pressed == :save and (is_editing or is_asking) {

@@ -1,9 +1,15 @@
 // An officer reads the tip row, and takes the tip where she is.
 import io
 import system { FakeDisk }
+import extra/term_ui as ui
 import ./document { Document }
-import ./screens { left, press, right, row, sign_on }
+import ./reading
+import ./samples {
+  Stroke, half_hours, hours, mon, ordinary_curb, painted_with, sun, week_of, with_a_slip,
+}
+import ./screens { left, press, render, right, row, sign_on, state_with, wait }
 import ./view
+import ./week { Rule, Slot, Week, all_rules }
 
 with Fs, Disk, FileInfo, FileControl = FakeDisk.new()
 
@@ -146,4 +152,110 @@ test "in any window, y takes the tip just if its hours and its rule's whole name
   is_shown = editor.press("").contains("SAT, 9AM-9:30AM → 2 HR PAID PARKING")
   _ = editor.press("y")
   expect editor.sign() == if is_shown { six_days } else { late_saturday }
+}
+
+// Makes the change that the tip row gives, going by its words alone.
+fn with_tip_taken(take week: Week, tip: Str) -> Week {
+  (when, some(rest)) = tip.trim_prefix("Tip: ").cut_text(" → ") else panic("{tip} has no rule")
+  name = rest.cut_text(" sa").0
+  for slot, named in reading.read_sign("NO PARKING: {when}").rules {
+    if named != :free {
+      week.rules[slot] = reading.read_sign("{name}: AT ALL TIMES").rules[0]
+    }
+  }
+
+  week
+}
+
+// Presses y in the smallest window, and returns whether that took a tip.
+fn take_tip(week: Week) -> Bool {
+  var state = state_with(week)
+  var viewed = copy state
+  tip = tip_on(press(edit state, "", (80, 18)).text())
+  _ = press(edit state, "y", (80, 18))
+  taken = copy state.document.app.sign.week
+  if tip is some(words) and not words.contains(" and ") {
+    _ = press(edit viewed, "vy", (80, 18))
+    expect taken == with_tip_taken(week, words) and taken == viewed.document.app.sign.week
+    _ = press(edit state, "u")
+  }
+
+  expect state.document.app.sign.week == week
+  taken != week
+}
+
+test "y makes the change on the tip row and no other, as v and y would, on any grid" (
+  strokes: List<Stroke>,
+  speck: Slot,
+  rule: Rule,
+) {
+  set_time_limit(120s)
+  var week = painted_with(strokes.first_items(4))
+  week.rules[speck] = rule
+  _ = take_tip(week)
+}
+
+test "y makes the change on the tip row and no other, as v and y would, on ordinary curbs" {
+  var taken = 0
+  for seed in 0..u64(40) {
+    if take_tip(with_a_slip(ordinary_curb(seed, all_rules), seed + 1000)) { taken += 1 }
+  }
+
+  expect taken >= 5
+}
+
+test "the smallest window shows any rule whole, even at the time that has the longest name" {
+  to = each(all_rules)
+  from: Rule = if to == :permit { :no_parking } else { :permit }
+  expect take_tip(week_of([hours(to, mon, sun, 0, 24), half_hours(from, sun, sun, 47, 49)]))
+}
+
+// `is_taken` is whether it takes a tip that she has read, and `keeps_tip` whether she can still go
+// by that reading if it doesn't.
+table Burst        | keys: Str | is_taken: Bool | keeps_tip: Bool {
+  take_it          | "y"       | true           | true
+  take_twice       | "yY"      | true           | true
+  move_and_take    | "+ty"     | true           | true
+  move             | "+"       | false          | true
+  scroll           | "\x1b[6~" | false          | true
+  view_and_take    | "v\x1by"  | false          | false
+  view_and_approve | "vyy\x1b" | false          | false
+  ask_and_take     | "qy\x1by" | false          | false
+  paint_and_take   | "nyu"     | false          | false
+  repaint_and_take | "nuy"     | false          | false
+}
+
+// Unless she waits, her keys are already there when the program has finished with the last ones.
+data Turn { waits: Bool, resizes: Bool, burst: Burst }
+
+test "y takes a tip just if she has waited with that tip on the screen" (turns: List<Turn>) {
+  set_time_limit(120s)
+
+  // Nothing is saved yet, so q asks.
+  var editor = Editor("{four_lines}\nPERMIT ONLY: MON, 9AM-9:30AM")
+  _ = editor.press("f")
+  var state = view.State { document: editor.state.document }, session = ui.Session.new((80, 24))
+  var columns = 80, has_seen = false
+  _ = render(edit session, edit state)
+
+  for turn in turns.first_items(8) {
+    if turn.waits {
+      has_seen = wait(edit session, edit state).text().contains("→ NO PARKING")
+    }
+
+    session.advance(1s)
+    if turn.resizes {
+      (columns, has_seen) = (if columns == 80 { 30 } else { 80 }, false)
+      session.resize((columns, 24))
+    }
+
+    session.send_keys(turn.burst.keys, uses_alt: false)
+    _ = render(edit session, edit state)
+
+    // Even two of them take just the one tip.
+    is_taken = has_seen and turn.burst.is_taken
+    expect state.document.app.sign.line_count() == if is_taken { 3 } else { 4 }
+    if is_taken { return }
+    if not turn.burst.keeps_tip { has_seen = false }
+  }
 }

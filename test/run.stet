@@ -97,9 +97,20 @@ fn main() {
   window.quit()
   if io.read_text("sign.txt") != saved { panic("an s after the warning didn't save her sign") }
 
+  check_tip(ragged_sign(rules))
   check_permit_zone()
   check_names()
   check_pipe()
+}
+
+// On the most ragged street, y gives what v and y do. The second y is typed before the next tip
+// is drawn.
+fn check_tip(sign: Str) {
+  for file in ["viewed.txt", "taken.txt"] { io.save("./{file}", sign) }
+  (changed, saved) = ("(unsaved changes)", "(saved)")
+  run([("", "Tip:"), ("v", "Suggestion 1 of"), ("y", changed), ("s", saved)], "viewed.txt")
+  run([("", "Tip:"), ("yy", changed), ("s", saved)], "taken.txt")
+  if io.read_text("taken.txt") != io.read_text("viewed.txt") { panic("y didn't take just the tip") }
 }
 
 // The most ragged street joins a permit zone, and leaves it again.

@@ -230,7 +230,14 @@ data Turn { waits: Bool, resizes: Bool, burst: Burst }
 
 test "y takes a tip just if she has waited with that tip on the screen" (turns: List<Turn>) {
   set_time_limit(120s)
+  play(turns.first_items(8))
+}
 
+test "each burst of keys takes no tip but the one that she has read" {
+  play([Turn { waits: each(true, false), resizes: false, burst: each(Burst.all) }])
+}
+
+fn play(turns: [Turn]) {
   // Nothing is saved yet, so q asks.
   var editor = Editor("{four_lines}\nPERMIT ONLY: MON, 9AM-9:30AM")
   _ = editor.press("f")
@@ -238,7 +245,7 @@ test "y takes a tip just if she has waited with that tip on the screen" (turns: 
   var columns = 80, has_seen = false
   _ = render(edit session, edit state)
 
-  for turn in turns.first_items(8) {
+  for turn in turns {
     if turn.waits {
       has_seen = wait(edit session, edit state).text().contains("→ NO PARKING")
     }

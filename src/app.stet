@@ -83,6 +83,14 @@ pub fn App.apply(edit self, command: Command) {
       }
   }
 
+  // Taking a tip alters no half hour but those on its row, and gives them only the rule it names.
+  claim if old @reviewing is none and command == :approve {
+    every slot in 0..slots_per_week {
+      @sign.week.rules[slot] == (old @sign).week.rules[slot]
+        or is_on_tip_row(old @suggestions, slot, @sign.week.rules[slot])
+    }
+  }
+
   claim if old @reviewing is none and command == :review {
     @under_review() == (old @suggestions).first()
   }
@@ -148,6 +156,13 @@ pub fn App.apply(edit self, command: Command) {
     :review => if not @suggestions.is_empty() { @reviewing = 0 }
     :approve => @take_tip()
   }
+}
+
+spec fn is_on_tip_row(suggestions: [Suggestion], slot: Int, rule: Rule) -> Bool {
+  suggestions.first() is some(tip)
+    and tip.changes().first() is some(shown)
+    and shown.when().holds(slot)
+    and shown.to == rule
 }
 
 // The tip's row gives only its first change, and she can't approve what she hasn't been shown.

@@ -35,6 +35,7 @@ Tip: SAT, 9AM-9:30AM → 2 HR PAID PARKING saves 1 line. y approve  v view
 | `w` | Paint it as time-limited parking, which anyone may use without paying. It needs a limit |
 | `e` | Exempt permit holders from the paid and time-limited half hours there, or take that back if they all have it |
 | `t` | Choose the time limit for the loading, paid and time-limited periods that you paint next |
+| `y` | Take the tip, and stay in the editor |
 | `v` | View a suggestion, or the next one. `y` approves it, and Esc keeps the rules as they are |
 | `u` | Undo |
 | PgUp, PgDn | Scroll a long sign |
@@ -48,6 +49,8 @@ For a residential sign, start on a new one. Press Left twice, Space, Right 19 ti
 
 The grid shows time-limited hours as `W`, and exempt hours with a small `w` or `p`.
 
+The tip row gives some hours, and the rule that they'd get to save a line. Press `y` to take the tip, and `u` if you want the old grid back. Nothing is saved until you press `s`. A tip that says `and 2 more` has changes that its row doesn't show, so `y` won't take it there. Press `v` to see them all, and then `y`.
+
 If another window or an edit by hand has put another sign in the file, `s` writes nothing and warns on the top row. Press `s` again to replace that sign. For the first half second `s` is ignored, so a double tap replaces nothing.
 
 ## Reading a sign
@@ -58,7 +61,8 @@ Time that no line mentions is free. Hours belong to the day that they start on. 
 - For any grid, driver and minute of arrival, the leave-by time is the first minute at which staying would break a rule, and if there's none, staying never would. So a driver who obeys it is never in a no-parking period, or in one that's kept for someone else. The proof has its own list of who may park, who is exempt and how long each limit lasts. The words that show the time are only tested.
 - A driver who obeys that time never outstays a limit, or stands in a paid period without paying, except a permit holder in half hours that the grid marks exempt.
 - Giving exemptions, to any half hours of any grid, never changes the leave-by time of a driver without a permit, and never makes a permit holder's earlier.
-- The grid changes only by painting (which includes `e`), undoing or approving. Painting alters just the selected half hours. `e` alters only the exemption of the paid and time-limited ones: all get it if any lacked it, and otherwise all lose it. Approving gives exactly the grid of the suggestion under review, and does nothing if there isn't one. What each key does, which half hours a block selects, when it ends and which rule a brush paints are only tested.
+- The grid changes only by painting (which includes `e`), undoing or approving. Painting alters just the selected half hours. `e` alters only the exemption of the paid and time-limited ones: all get it if any lacked it, and otherwise all lose it. Approving gives exactly the grid of the suggestion under review. What each key does, which half hours a block selects, when it ends and which rule a brush paints are only tested.
+- In the editor, approving takes the tip just if its list has a single change, and otherwise leaves the grid alone. It gives the grid of the suggestion that a review would begin with, alters no half hour outside that change, and keeps the cursor, the block and the limit. That the tip row puts that change into words is only tested.
 - Undo gives back the grid from before the latest change that hasn't been undone, and does nothing if there isn't one.
 - A suggestion's list of changes has every half hour that would change and no other, each with its rule before and after. Putting the list into words on the screen is only tested.
 - The editor starts only if the file on the command line, or sign.txt, was missing or could be read as a sign. Nothing but a save writes a file. That the terminal library hands the editor's state from key to key is only tested.
@@ -75,6 +79,7 @@ Time that no line mentions is free. Hours belong to the day that they start on. 
 - That the words mean to a person what the reading code takes them to mean.
 - The leave-by words. Every day and time, and every length of stay, is read back. On drawn grids, each driver's row is read off the screen and compared with the proved time, and the rows of drivers without a permit are compared with and without exemptions.
 - That approving does what the screen lists, which is read off the smallest window, and that `y` does nothing until the suggestion has been drawn, even if it was typed during a slow key. The program can't tell when a remote terminal shows what it drew.
+- That `y` in the editor does what the tip row says, which is read off the smallest window, and that it does nothing until that tip has been drawn, or if the window cuts off its hours or its rule.
 - That the warning is drawn and stays up, and that `s` does nothing until half a second after it has been drawn. Two windows and edits by hand take drawn turns on one file, and are compared with a model after every key.
 - That her own failed save brings no warning.
 - That a file in a missing folder is refused at the start, and that a pipe or a device is refused without waiting, at the start or at a save.

@@ -146,13 +146,17 @@ const late_friday =
 
 test "y approves just if she has waited with that suggestion on the screen" (turns: List<Turn>) {
   var state = state_with(late_friday), session = ui.Session.new((80, 24))
-  var columns = 80, has_seen = false
+  var columns = 80, has_seen = false, has_read_tip = false
   session.send_keys("v")
   _ = render(edit session, edit state)
 
   for turn in turns.first_items(8) {
     if turn.waits {
-      has_seen = wait(edit session, edit state).text().contains("but alters these rules")
+      screen = wait(edit session, edit state).text()
+      has_seen = screen.contains("but alters these rules")
+
+      // After Esc she's in the editor, whose tip is whole at either width.
+      has_read_tip = screen.contains("Tip:")
     }
 
     session.advance(1s)
@@ -165,8 +169,9 @@ test "y approves just if she has waited with that suggestion on the screen" (tur
     _ = render(edit session, edit state)
 
     is_approved = state.document.app.sign.week != late_friday
-    expect is_approved == (has_seen and turn.burst is :approve | :approve_twice)
+    expect is_approved == ((has_seen or has_read_tip) and turn.burst is :approve | :approve_twice)
     if is_approved { return }
     if turn.burst is not (:scroll | :unused_key) { has_seen = false }
+    if turn.burst is :view | :view_and_accept | :view_again { has_read_tip = false }
   }
 }

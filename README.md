@@ -57,19 +57,33 @@ If another window or an edit by hand has put another sign in the file, `s` write
 Time that no line mentions is free. Hours belong to the day that they start on. `12AM` starts a day, and `MIDNIGHT` ends it. A line that says `(EXCEPT AS ABOVE)` or `ALL OTHER TIMES` gives way to the lines above it. `2 HR PARKING` is open to anyone without paying, for up to two hours. Where a line says `PERMITS EXEMPT`, a permit holder neither pays nor has a limit. The strictest rule comes first, unless the program finds another order that saves a line.
 
 ## How sure it is
-**Proved,** and where each proof stops
-- For any grid, driver and minute of arrival, the leave-by time is the first minute at which staying would break a rule, and if there's none, staying never would. So a driver who obeys it is never in a no-parking period, or in one that's kept for someone else. The proof has its own list of who may park, who is exempt and how long each limit lasts. The words that show the time are only tested.
-- A driver who obeys that time never outstays a limit, or stands in a paid period without paying, except a permit holder in half hours that the grid marks exempt.
-- Giving exemptions, to any half hours of any grid, never changes the leave-by time of a driver without a permit, and never makes a permit holder's earlier.
-- The grid changes only by painting (which includes `e`), undoing or approving. Painting alters just the selected half hours. `e` alters only the exemption of the paid and time-limited ones: all get it if any lacked it, and otherwise all lose it. Approving gives exactly the grid of the suggestion under review. What each key does, which half hours a block selects, when it ends and which rule a brush paints are only tested.
-- In the editor, approving takes the tip just if its list has a single change, and otherwise leaves the grid alone. It gives the grid of the suggestion that a review would begin with, alters no half hour outside that change, and keeps the cursor, the block and the limit. That the tip row puts that change into words is only tested.
+**Proved**
+
+These proofs stop short of the keyboard and the screen. What each key does, how one key's result is handed to the next, and the words that show a time, a tip, a change or a sign are only tested.
+
+*The leave-by time*
+- For any grid, driver and minute of arrival, it's the first minute at which staying would break a rule. If there's no leave-by time, staying never would. The proof has its own list of who may park, who is exempt and how long each limit lasts.
+- A driver who obeys it is never in a no-parking period, or in one that's kept for someone else. Nor do they stand in a paid period without paying, unless it exempts their permit.
+- They never outstay a limit within one period, unless it exempts their permit. A limit starts again when the rule changes, so a stay through several periods can be longer than any of their limits.
+- Giving exemptions never changes the time for a driver without a permit, and never makes a permit holder's earlier.
+
+*Changing the grid*
+- The grid changes only when you paint (which includes `e`), undo or approve.
+- Painting alters just the selected half hours. `e` alters only the exemption of the paid and time-limited ones: all get it if any lacked it, and otherwise all lose it. Which half hours a block selects, when it ends and which rule a brush paints are only tested.
+- A suggestion lists every half hour that would change and no other, each with its rule before and after. Approving the one that you're viewing gives exactly its grid.
+- The tip is the suggestion that `v` shows first. Approving it in the editor makes its change if it has only one, and otherwise leaves the grid alone. No other half hour changes, and the cursor, the block and the limit stay.
 - Undo gives back the grid from before the latest change that hasn't been undone, and does nothing if there isn't one.
-- A suggestion's list of changes has every half hour that would change and no other, each with its rule before and after. Putting the list into words on the screen is only tested.
-- The editor starts only if the file on the command line, or sign.txt, was missing or could be read as a sign. Nothing but a save writes a file. That the terminal library hands the editor's state from key to key is only tested.
-- A save reads that file again, and writes the current sign's text to it just if it's missing, or holds the grid that was opened or last saved, the current one, or the one that the warning is about. For any other sign it writes nothing, and the warning is then about that sign. It counts as saved just if the write succeeded. Another program could change the file in the instant between the look and the write.
-- A sign's text is its lines in words, in their order. That the screen draws those lines is only tested.
-- On every sign, a rule comes straight after a milder one only where one of its lines gives way to that rule. The proof has its own list of which rule is the stricter.
-- Putting a sign in order never adds to the lines that the search for a short sign found. An order that it didn't find may be shorter.
+
+*The file*
+- The editor starts only if your file is missing or reads as a sign. Which texts read as a sign, and as what grid, is only tested.
+- Nothing but a save writes a file. It writes the current sign's text to your file, and counts as saved only if the write succeeded.
+- A save first reads the file again. It goes ahead if the file is missing, or holds the current grid, the one that you last saved (or opened, if you haven't saved), or the one that you're being warned about. If it holds any other sign, the save writes nothing and warns about that sign. If it isn't a sign, the save writes nothing.
+- A change that another window or program makes in the instant between that reading and the write can still be lost.
+
+*The sign's lines*
+- The text that's saved is made from the same lines that the screen is given. That it has them in the same order is only tested.
+- A rule comes straight after a milder one only where one of its lines gives way to that rule. The proof has its own list of which rule is the stricter.
+- Putting the lines in order never makes a sign longer. It may still not be the shortest possible.
 
 **Checked on every call**
 - Each sign's text is read back and compared with the grid before it's shown or saved. The reading code has its own names for rules and days. If the two ever differed, the key would be undone and an error shown, or the program would stop as it opened the file.

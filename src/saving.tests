@@ -2,12 +2,9 @@
 import file_details
 import io
 import system { FakeDisk }
-import extra/term_ui as ui
-import ./document { Document }
 import ./reading
-import ./screens { render, wait }
+import ./screens { Window, wait }
 import ./sign { Sign }
-import ./view
 import ./week { Week }
 
 with Fs, Disk, FileInfo, FileControl = FakeDisk.new()
@@ -22,49 +19,6 @@ const paid = "PAID PARKING: MON-FRI, 9AM-6PM\n"
 const paid_below = "PAID PARKING: MON-FRI, 9AM-6PM (EXCEPT AS ABOVE)\n"
 const sign_of_a = "NO PARKING: MON, 9AM-9:30AM\n{paid_below}"
 const sign_of_b = "LOADING ONLY: TUE, 9AM-9:30AM\n{paid_below}"
-
-type Window { state: view.State, session: ui.Session, screen: Text = "" }
-
-fn Window.new() -> Window {
-  Window {
-    state: view.State { document: Document.open("elm.txt") },
-    session: ui.Session.new((80, 18)),
-  }
-}
-
-// She waits for the screen, and then her keys arrive in one burst.
-fn Window.press(edit self, keys: Str) {
-  _ = wait(edit @session, edit @state)
-  @type_ahead(keys)
-}
-
-// These keys are already there when the program has finished with the last ones.
-fn Window.type_ahead(edit self, keys: Str) {
-  @session.advance(1s)
-  @send(keys)
-}
-
-// The program has nothing to do for this long, and then her keys arrive.
-fn Window.press_after(edit self, delay: Duration, keys: Str) {
-  var left = delay
-  while @session.next_timeout() is some(timeout) and timeout < left {
-    @session.advance(timeout)
-    left -= timeout
-    _ = render(edit @session, edit @state)
-  }
-
-  @session.advance(left)
-  @send(keys)
-}
-
-fn Window.send(edit self, keys: Str) {
-  @session.send_keys(keys, uses_alt: false)
-  @screen = render(edit @session, edit @state).text()
-}
-
-fn Window.top_row(self) -> Str { @screen.cut('\n').0.trim() }
-
-fn Window.is_asking(self) -> Bool { @screen.contains("The sign isn't saved") }
 
 fn file() -> Text? {
   io.read_text("elm.txt") catch io.Error { reason: :missing, .. } { return none }

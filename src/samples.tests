@@ -11,6 +11,15 @@ pub const fri = 4
 pub const sat = 5
 pub const sun = 6
 
+// Its tip mends Saturday, and the tip after that drops Tuesday's hour.
+pub const tuesday_sign = """
+  NO PARKING: TUE, 8AM-9AM
+  2 HR PAID PARKING: MON-FRI, 9AM-8PM
+  2 HR PAID PARKING: SAT, 9:30AM-8PM
+
+  """
+pub const saturday_mended = "NO PARKING: TUE, 8AM-9AM\n2 HR PAID PARKING: MON-SAT, 9AM-8PM\n"
+
 // Paints the same hours on each day from `first` to `last`. Hours past 24 fall on the days after.
 pub data Block { rule: Rule, first: Day, last: Day, from: Int, to: Int }
 

@@ -1,6 +1,8 @@
 // An officer presses y at her own speed, which may be too fast to read the tip.
 import io
 import system { FakeDisk }
+import ./app { App }
+import ./reading
 import ./samples { saturday_mended, tuesday_sign }
 import ./screens { Window, right, row, sign_on }
 
@@ -45,4 +47,115 @@ test "holding y takes one tip, and so does a double tap after v" {
 
   for (delay, key) in [(100ms, "v"), (300ms, "y"), (100ms, "y")] { window.press_after(delay, key) }
   expect sign_on(window.screen) == saturday_mended
+}
+
+// No sum of these is within a few milliseconds of a second, which is the time to draw a frame.
+table Pause   | length: Duration {
+  a_tap       | 130ms
+  a_beat      | 610ms
+  nearly_read | 990ms
+  barely_read | 1010ms
+}
+
+// Each is what she types, with a tap's pause between the keys.
+table Action   | keys: List<Text> {
+  take_tip     | ["y"]
+  capital      | ["Y"]
+  move         | [right]
+  select       | [" "]
+  limit        | ["t"]
+  paint        | ["n"]
+  paint_same   | ["t", "t", "t", "t", "p"]
+  paint_undo   | ["r", "u"]
+  undo         | ["u"]
+  save         | ["s"]
+  escape       | ["\x1b"]
+  view         | ["v"]
+  view_close   | ["v", "\x1b"]
+  view_approve | ["v", "y"]
+  ask          | ["q"]
+  ask_stay     | ["q", "\x1b"]
+  narrow       | [resize]
+  narrow_widen | [resize, resize]
+}
+
+// It stands for making the window too narrow for the tip, or wide again.
+const resize = ""
+
+// What she knows from the screen and her watch. `unbroken` is how long the tip row has been up
+// with this grid, and with no y.
+type Reader { window: Window, unbroken: Duration = 0s, is_narrow: Bool = false }
+
+// Nothing is saved yet, so q asks.
+fn Reader.new(sign: Str) -> Reader {
+  var window = window_on("PERMIT ONLY: MON, 9AM-9:30AM\n")
+  window.state.document.app = App(reading.read_sign(sign))
+  window.press_after(0s, "")
+  Reader { window }
+}
+
+fn Reader.press(edit self, pause: Duration, key: Str) {
+  (screen, week) = (copy @window.screen, copy @window.state.document.app.sign.week)
+  has_row = screen.contains("Tip:") and not @window.is_asking() and not @is_narrow
+  @unbroken += pause
+  @window.press_after(pause, key)
+  if key == resize {
+    @is_narrow = not @is_narrow
+    @window.session.resize((if @is_narrow { 30 } else { 100 }, 24))
+    @window.press_after(0s, "")
+  }
+
+  has_changed = @window.state.document.app.sign.week != week
+  is_y = key is "y" | "Y"
+  if is_y and screen.contains("Arriving") {
+    is_offered = has_row and not screen.contains(" more saves")
+    expect has_changed == (is_offered and @unbroken > 1s)
+    if has_row {
+      expect says_to_wait(@window.screen) == (is_offered and not has_changed)
+      expect @window.screen.contains("Press v") == not is_offered
+    } else {
+      expect @window.screen == screen
+    }
+  }
+
+  if is_y or has_changed or not has_row { @unbroken = 0s }
+}
+
+fn play(sign: Str, turns: [(Pause, Action)]) {
+  var reader = Reader(sign)
+  for (pause, action) in turns {
+    for index, key in action.keys {
+      if reader.window.session.has_quit() { return }
+      reader.press(if index == 0 { pause.length } else { Pause.a_tap.length }, key)
+    }
+  }
+}
+
+test "y takes a tip just if its row has been up for a second, with that grid and no other y" (
+  turns: List<(Pause, Action)>,
+) {
+  set_time_limit(120s)
+  play(tuesday_sign, turns.first_items(6).flat_map(turn => [turn, (turn.0, Action.take_tip)]))
+}
+
+test "each key either starts the second again or leaves it running" {
+  (before, after) = each((Pause.a_beat, Pause.a_beat), (:barely_read, :nearly_read))
+  play(tuesday_sign, [(before, each(Action.all)), (after, :take_tip), (:barely_read, :take_tip)])
+}
+
+test "a change of the grid starts the second again, even if the tip stays the same" {
+  var reader = Reader("NO PARKING: MON, 9:30AM-5PM\nPERMIT ONLY: SUN, 9AM-9:30AM")
+  tip = row(reader.window.screen, "Tip")
+  reader.press(reading_time, "n")
+  expect row(reader.window.screen, "Tip") == tip
+  reader.press(300ms, "y")
+}
+
+test "a tip that has more changes says to press v, however early the y" {
+  sign = "PERMIT ONLY: MON-THU, 9AM-6PM\nPERMIT ONLY: FRI-SUN, 9:30AM-6PM"
+  play(sign, [(each(Pause.all), :take_tip)])
+
+  var window = window_on(sign)
+  window.press_after(0s, "y")
+  expect window.screen.contains("Press v")
 }

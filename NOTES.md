@@ -2,7 +2,6 @@
 
 ## Open questions
 - **Should `y` take a tip that says `and 2 more`?** It doesn't now. That row gives only the first change, and the others may be on other days and to other rules, so taking it would break rule 4. The row reads as you asked, and `y` changes nothing and says to press `v`. If the count is enough for you, rule 4 needs new words.
-- **Should `y` wait for you to read a new tip, as `s` does after a warning?** It doesn't now, and only needs the tip to have been drawn. So a double tap, or a `y` that's held down, can take the next tip too. Each takes one `u` to undo.
 
 ## Rules that must always hold
 1. Reading my sign back gives exactly my grid, with every limit and exemption, even where a period crosses midnight or the end of the week.
@@ -17,6 +16,7 @@
 10. When nothing else has touched the file, one `s` saves it.
 11. An exemption never changes the leave-by time of a driver without a permit, and never makes a permit holder leave earlier.
 12. A permit holder is excused from paying or a limit only where the sign says so, and never from no parking or loading.
+13. Quick taps of `y`, or holding it down, take one tip at most.
 
 ## Other rules
 - The week repeats, from Monday to Sunday. There are no dates, holidays or clock changes.
@@ -38,7 +38,8 @@
 - A suggestion moves the start or the end of a period, on one day or on all the days that share it, or repeats a short period on other days, or drops a line, or gives two lines the same hours. Other small changes aren't looked for, so the tips may miss a saving.
 - The tip is the first suggestion. Its one row gives the hours of its first change, the rule that they'd get, and how many more changes there are.
 - `y` in the editor takes the tip as `v` and then `y` would, and one `u` takes that back. The cursor, any block and the chosen limit stay, and nothing is saved. With no tip, or at the question about quitting, it changes nothing.
-- Because of rule 4, `y` takes a tip only if its row has shown the whole change. If the tip has more changes, `y` says to press `v`. It's ignored if the window cuts off the hours or the rule's name, which one of 80 by 18 never does. It's also ignored if it's typed before that tip has been drawn, or within a millisecond of that. The tip has to be drawn again after a suggestion's view or the question about quitting.
+- Because of rule 4, `y` takes a tip only if its row has shown the whole change. If the tip has more changes, `y` says to press `v`, however early it comes. It's ignored if the window cuts off the hours or the rule's name, which one of 80 by 18 never does.
+- `y` takes a tip only once its row has been up for a second, with no other `y` in that second. An earlier `y` changes nothing and says to wait, even if the program was busy and comes to it later. The second counts from when the row is drawn. It starts again when the grid changes, or the row comes back after a suggestion's view, the question about quitting or a window that cut it off. No other key starts it again.
 - A window smaller than 80 by 18 may cut things off.
 - A suggested change that's too wide for the window takes two rows. If the list then has no room under the grid, the grid and its legend are left out while that suggestion is shown. If it only just fits, the heading above the sign is left out.
 - While a suggestion is shown, only `y`, `v`, Esc, scrolling and Ctrl-C work. It can't be approved in a window smaller than 80 by 18, which might hide its changes. A `y` that's typed before the suggestion has been drawn, or within a millisecond of that, is ignored.

@@ -26,10 +26,11 @@ pub type Command =
   | paint(Brush)
   | toggle_exemption
   | undo
-  | review   // Shows the first suggestion, or the next.
-  | approve  // Makes the change that's being shown, or in the editor takes the tip.
+  | review            // Shows the first suggestion, or the next.
+  | approve           // Makes the change that's being shown, or in the editor takes the tip.
+  | approve_too_soon  // She hasn't had time to read it, so this changes no rule.
 
-pub type Refusal = no_limit_chosen | nothing_to_exempt | tip_has_more
+pub type Refusal = no_limit_chosen | nothing_to_exempt | tip_has_more | tip_is_unread
 
 const monday_morning = 9 * 60
 
@@ -132,6 +133,7 @@ pub fn App.apply(edit self, command: Command) {
       :review => @reviewing = (index + 1) % @suggestions.size
       :cancel => @reviewing = none
       :move(_) | :toggle_block | :next_limit | :paint(_) | :toggle_exemption | :undo => {}
+      :approve_too_soon => {}
     }
 
     return
@@ -154,7 +156,8 @@ pub fn App.apply(edit self, command: Command) {
     :toggle_exemption => @toggle_exemption()
     :undo => @undo()
     :review => if not @suggestions.is_empty() { @reviewing = 0 }
-    :approve => @take_tip()
+    :approve => @take_tip(is_read: true)
+    :approve_too_soon => @take_tip(is_read: false)
   }
 }
 
@@ -166,9 +169,15 @@ spec fn is_on_tip_row(suggestions: [Suggestion], slot: Int, rule: Rule) -> Bool 
 }
 
 // The tip's row gives only its first change, and she can't approve what she hasn't been shown.
-fn App.take_tip(edit self) {
+fn App.take_tip(edit self, is_read: Bool) {
   tip = @suggestions.first() else return
-  if tip.changes().size > 1 { @refusal = :tip_has_more } else { @change_to(tip.after.week) }
+  if tip.changes().size > 1 {
+    @refusal = :tip_has_more
+  } else if not is_read {
+    @refusal = :tip_is_unread
+  } else {
+    @change_to(tip.after.week)
+  }
 }
 
 spec fn is_painted(before: Week, slots: [Slot], rule: Rule, after: Week) -> Bool {

@@ -21,11 +21,10 @@ pub fn too_small() {
 }
 
 pub fn hint(suggestions: [Suggestion]) {
-  if tip_text(suggestions) is some(tip) { ui.label(tip, style: highlight) }
+  if suggestions.first() is some(best) { ui.label(tip_text(best), style: highlight) }
 }
 
-pub fn tip_text(suggestions: [Suggestion]) -> Text? {
-  best = try suggestions.first()
+fn tip_text(best: Suggestion) -> Text {
   changes = best.changes()
   more = if changes.size > 1 { " and {changes.size - 1} more" } else { "" }
   "{tip_start(changes[0])}{more} saves {lines_saved(best)}. y approve  v view"

@@ -3,7 +3,6 @@
 import extra/term_ui as ui
 import extra/tui
 import ./document { Document }
-import ./sighting
 import ./view
 import ./week { Minute, Week }
 
@@ -21,7 +20,7 @@ pub fn press(edit state: view.State, keys: Str, size: (Int, Int) = (80, 24)) -> 
   var session = ui.Session.new(size)
 
   // A new session has a new clock.
-  (state.suggestion, state.tip, state.warning) = (sighting.unseen, sighting.unseen, sighting.unseen)
+  state = view.State { document: state.document, is_confirming_quit: state.is_confirming_quit }
   for index, others in keys.split('y').list() {
     if index > 0 {
       _ = wait(edit session, edit state)

@@ -6,7 +6,7 @@ import ./app { App, Brush, Command, Refusal }
 import ./document { Document }
 import ./grid_view
 import ./review_view
-import ./sighting { Sighting, unseen }
+import ./sighting { Sighting }
 import ./sign { Sign }
 import ./slot_set { SlotSet }
 import ./stay_view
@@ -23,9 +23,9 @@ const dim = Style { dim: true }
 pub data State {
   document: Document,
   is_confirming_quit: Bool = false,
-  suggestion: Sighting = unseen,
-  tip: Sighting = unseen,
-  warning: Sighting = unseen,
+  suggestion: Sighting = Sighting(time_to_read: 0s),
+  tip: Sighting = Sighting(time_to_read: 1s),
+  warning: Sighting = Sighting(time_to_read: 500ms),
 }
 
 table command_for(key: Key) -> Command? {
@@ -67,6 +67,7 @@ table refusal_text(refusal: Refusal) -> Str {
   :no_limit_chosen   => "Nothing painted: choose a limit with t, and then press w."
   :nothing_to_exempt => "Nothing changed: only paid and time-limited hours can exempt permits."
   :tip_has_more      => "Nothing changed: the tip has more changes than it shows. Press v to see them."
+  :tip_is_unread     => "Tip not taken: wait a second to read it, and then press y."
 }
 
 // This runs several times for each key, so it changes the state only inside a handler.
@@ -103,7 +104,7 @@ fn save(edit state: State) -> Bool {
   }
 
   if state.document.has_warning() and not state.warning.note_key() { return false }
-  state.warning.start_with_time_to_read()
+  state.warning.start_again()
   state.document.save()
 }
 
@@ -158,9 +159,15 @@ fn body(edit app: App, edit suggestion: Sighting, edit tip: Sighting, is_covered
       command = command_in(event) else return false
       if command == :review { suggestion.start_again() }
 
-      earlier_tip = review_view.tip_text(app.suggestions)
-      if command != :approve or was_seen { app.apply(command) }
-      if review_view.tip_text(app.suggestions) != earlier_tip { tip.start_again() }
+      earlier = app.sign.week
+      if command != :approve or was_seen {
+        app.apply(command)
+      } else if has_tip {
+        app.apply(:approve_too_soon)
+      }
+
+      // A y that's refused counts too, or a held key would take a tip every second.
+      if command == :approve or app.sign.week != earlier { tip.start_again() }
       true
     })
 

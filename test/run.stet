@@ -103,13 +103,19 @@ fn main() {
   check_pipe()
 }
 
-// On the most ragged street, y gives what v and y do. The second y is typed before the next tip
-// is drawn.
+// On the most ragged street, y gives what v and y do, however long it's held.
 fn check_tip(sign: Str) {
   for file in ["viewed.txt", "taken.txt"] { io.save("./{file}", sign) }
   (changed, saved) = ("(unsaved changes)", "(saved)")
   run([("", "Tip:"), ("v", "Suggestion 1 of"), ("y", changed), ("s", saved)], "viewed.txt")
-  run([("", "Tip:"), ("yy", changed), ("s", saved)], "taken.txt")
+
+  var window = Window.open("taken.txt")
+  window.press("", "Tip:")
+  _ = tasks.sleep(2s)  // She reads the tip.
+  window.press("yy", changed)
+  for _ in 0..40 { window.press("y", "") }
+  window.press("s", saved)
+  window.quit()
   if io.read_text("taken.txt") != io.read_text("viewed.txt") { panic("y didn't take just the tip") }
 }
 

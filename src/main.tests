@@ -99,9 +99,10 @@ const late_friday = "PERMIT ONLY: MON-THU, 9AM-6PM\nPERMIT ONLY: FRI, 9:30AM-6PM
 
 test "a y that's typed ahead doesn't approve a suggestion that was never drawn" {
   Fs.files["sign.txt"] = copy late_friday.bytes
-  (first, second) = each(("+", "vy"), ("v", "vy"), ("v", "\x1bvy"))
+  (first, second) = each(("+", "vy"), ("v", "vy"), ("v", "\x1b\x1b[Cvy"))
   Stdin.after(2s, second)
-  Stdin.after(3s, "\x1bsq")
+  Stdin.after(3s, "\x1b")
+  Stdin.after(4s, "sq")
   expect run_with(first) == 0 and Fs.files["sign.txt"] == late_friday
 }
 

@@ -6,7 +6,7 @@ import ./samples {
   Stroke, fri, half_hours, hours, mon, noise, ordinary_curb, painted_with, sat, sun, thu, week_of,
   with_a_slip,
 }
-import ./screens { press, render, row, sign_on, state_with, wait }
+import ./screens { press, render, right, row, sign_on, state_with, wait }
 import ./week { Rule, Slot, Week, all_rules }
 
 with Fs, Disk = FakeDisk.new()
@@ -133,7 +133,7 @@ table Burst       | keys: Str {
   view_and_accept | "vy"
   approve_twice   | "yy"
   escape          | "\x1b"
-  view_again      | "\x1bv"
+  view_again      | "\x1b{right}v"
   scroll          | "\x1b[6~"
   unused_key      | "x"
 }

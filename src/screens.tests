@@ -15,22 +15,25 @@ pub const end = "\x1b[F"
 
 pub fn state_with(week: Week) -> view.State { view.State { document: Document("sign.txt", week) } }
 
-// She waits for the screen before each `y`, as she has to.
+// She waits for the screen before each `y`, as she has to, and after Esc, which would otherwise
+// read as Alt.
 pub fn press(edit state: view.State, keys: Str, size: (Int, Int) = (80, 24)) -> tui.Frame {
   var session = ui.Session.new(size)
 
   // A new session has a new clock.
   state = view.State { document: state.document, is_confirming_quit: state.is_confirming_quit }
-  for index, others in keys.split('y').list() {
-    if index > 0 {
+  var burst = ""
+  for key in keys.chars {
+    if key == 'y' or (burst.ends_with("\x1b") and key != '[') {
+      session.send_keys(replace(edit burst, ""), uses_alt: false)
       _ = wait(edit session, edit state)
       session.advance(1s)
-      session.send_keys("y")
     }
 
-    session.send_keys(others, uses_alt: false)
+    burst.push_char(key)
   }
 
+  session.send_keys(burst, uses_alt: false)
   render(edit session, edit state)
 }
 

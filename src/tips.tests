@@ -212,17 +212,17 @@ test "the smallest window shows any rule whole, even at the time that has the lo
 
 // `is_taken` is whether it takes a tip that she has read, and `keeps_tip` whether she can still go
 // by that reading if it doesn't.
-table Burst        | keys: Str | is_taken: Bool | keeps_tip: Bool {
-  take_it          | "y"       | true           | true
-  take_twice       | "yY"      | true           | true
-  move_and_take    | "+ty"     | true           | true
-  move             | "+"       | false          | true
-  scroll           | "\x1b[6~" | false          | true
-  view_and_take    | "v\x1by"  | false          | false
-  view_and_approve | "vyy\x1b" | false          | false
-  ask_and_take     | "qy\x1by" | false          | false
-  paint_and_take   | "nyu"     | false          | false
-  repaint_and_take | "nuy"     | false          | false
+table Burst        | keys: Str        | is_taken: Bool | keeps_tip: Bool {
+  take_it          | "y"              | true           | true
+  take_twice       | "yY"             | true           | true
+  move_and_take    | "+ty"            | true           | true
+  move             | "+"              | false          | true
+  scroll           | "\x1b[6~"        | false          | true
+  view_and_take    | "v\x1b{right}y"  | false          | false
+  view_and_approve | "vyy\x1b"        | false          | false
+  ask_and_take     | "qy\x1b{right}y" | false          | false
+  paint_and_take   | "nyu"            | false          | false
+  repaint_and_take | "nuy"            | false          | false
 }
 
 // Unless she waits, her keys are already there when the program has finished with the last ones.

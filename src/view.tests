@@ -128,9 +128,17 @@ test "a review lists the change, marks it, and shows the sign that would result"
   expect ui.highlighted_text(frame).trim() == "·"
 }
 
-test "only y approves, and u takes it back" {
-  expect screen_after("{early_wednesday}{each("vy", "y", "v\x1by")}").contains("Sign: 1 line")
-  expect screen_after("{early_wednesday}{each("yu", "vyu", "v\x1b")}").contains("Sign: 2 lines")
+test "y approves, and u takes it back" {
+  for keys in ["vy", "y", "v\x1by"] {
+    expect screen_after("{early_wednesday}{keys}").contains("Sign: 1 line")
+  }
+
+  for keys in ["yu", "vyu", "v\x1b"] {
+    expect screen_after("{early_wednesday}{keys}").contains("Sign: 2 lines")
+  }
+}
+
+test "no other key approves or paints while a suggestion is shown" {
   expect screen_after("{early_wednesday}v{each("\r", " ", "n", "f", "w", "e", "u")}\x1b")
     == screen_after(early_wednesday)
 }

@@ -80,7 +80,7 @@ fn main() {
 
   // Painting is slow on this sign, so the y is typed long before the suggestion is drawn.
   saved = io.read_text("sign.txt")
-  run([("", "Tip:"), ("fufufuv", ""), ("y", "Suggestion 1 of"), ("\x1bs", "Arriving")])
+  run([("", "Tip:"), ("fufufuv", ""), ("y", "Suggestion 1 of"), ("\x1b", "Arriving"), ("s", "")])
   if io.read_text("sign.txt") != saved { panic("a y that was typed ahead changed the rules") }
 
   // Likewise the second s, long before the warning is drawn.

@@ -27,6 +27,8 @@ test "Ctrl-C isn't a success" {
   expect main() == 130
 }
 
+test "Ctrl-C works straight after Esc" { expect run_with("\x1b\x03") == 130 }
+
 test "the terminal is put back after SIGTERM" {
   run_as_written()  // If the signal were lost, the program would rightly keep running.
   Signals.after(1s, :term)
@@ -119,6 +121,19 @@ test "a y that's typed ahead doesn't take a tip that was never drawn" {
   expect run_with(each("ny", "nyy")) == 0
   expect Fs.files["sign.txt"].starts_with("NO PARKING: MON, 9AM-9:30AM\n")
   expect Fs.files["sign.txt"].contains("FRI, 9:30AM-6PM")
+}
+
+// Esc and P may begin a terminal's reply, so they're held back for a moment.
+test "Alt and a letter paints nothing, even if its two bytes come in two reads" {
+  Fs.files["sign.txt"] = copy nights.bytes
+  Stdin.after(1s + each(0ms, 10ms, 45ms), each("n", "P"))
+  Stdin.after(2s, "sq")
+  expect run_with("\x1b") == 0 and Fs.files["sign.txt"] == nights
+}
+
+test "Esc and a later letter are two keys" {
+  Stdin.after(1.1s, "nsq")
+  expect run_with("\x1b") == 0 and Fs.files["sign.txt"] == "NO PARKING: MON, 9AM-9:30AM\n"
 }
 
 test "nothing is written unless she saves" {

@@ -97,6 +97,10 @@ fn main() {
   window.quit()
   if io.read_text("sign.txt") != saved { panic("an s after the warning didn't save her sign") }
 
+  // Alt-F and Alt-Shift-P, and then Alt-L while the program is busy.
+  run([("", "Tip:"), ("\x1bf", ""), ("\x1bP", ""), ("", ""), ("fufu", ""), ("\x1bls", "")])
+  if io.read_text("sign.txt") != saved { panic("Alt and a letter changed the rules") }
+
   check_tip(ragged_sign(rules))
   check_permit_zone()
   check_names()

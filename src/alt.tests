@@ -2,7 +2,7 @@
 import io
 import system { FakeDisk }
 import ./samples { tuesday_sign }
-import ./screens { Window, left, right, sign_on }
+import ./screens { Window, down, end, home, left, right, sign_on, up, wait }
 
 with Fs, Disk, FileInfo, FileControl = FakeDisk.new()
 
@@ -45,4 +45,71 @@ test "Alt and a letter closes a suggestion or the question, and Esc and an arrow
   window.press(" ")
   window.press("{escape}{right}")
   expect not window.screen.contains("Selected") and window.screen.contains("Arriving MON 9:30AM")
+}
+
+// The keys that bring up each screen. She then reads it, so that y or s would work.
+table Screen | keys: Str {
+  saved      | ""
+  painted    | "n"
+  block      | "t {right}"
+  refusal    | "w"
+  suggestion | "v"
+  question   | "nq"
+  warning    | "ns"
+}
+
+// The file holds another sign by now, so any save would show.
+fn window_at(screen: Screen) -> Window {
+  var window = window_on(tuesday_sign)
+  io.save("elm.txt", mornings)
+  window.press(screen.keys)
+  _ = wait(edit window.session, edit window.state)
+  window
+}
+
+// What she's left with after typing these, a moment apart, and then y.
+fn outcome(take window: Window, bursts: [Text]) -> List<(Text, Text, Bool)> {
+  var seen = List<(Text, Text, Bool)>()
+  for keys in [bursts, ["y"]] {
+    for burst in keys { window.press_after(100ms, burst) }
+    seen.push((window.screen, io.read_text("elm.txt"), window.session.has_quit()))
+  }
+
+  seen
+}
+
+test "on any screen, Alt and any character does just what Esc does" {
+  set_time_limit(120s)
+  window = window_at(each(Screen.all))
+  after_escape = outcome(window, [escape])
+  for character in List.filled_by(95, index => "{Char(u8(32 + index))}") + ["é", "→"] {
+    expect outcome(window, [alt(character)]) == after_escape
+  }
+}
+
+test "on any screen, Esc and a key that isn't a character are two keys" {
+  window = window_at(each(Screen.all))
+  for key in [left, right, up, down, home, end, "\x1bOC", escape] {
+    expect outcome(window, ["{escape}{key}"]) == outcome(window, [escape, key])
+  }
+}
+
+// `alone` is what it should come to.
+table Typed  | keys: Text | alone: Str {
+  paint      | "n"        | "n"
+  undo       | "u"        | "u"
+  select     | " "        | " "
+  view       | "v"        | "v"
+  move       | right      | right
+  alt_paint  | alt("f")   | escape
+  alt_shift  | alt("P")   | escape
+  alt_undo   | alt("u")   | escape
+  alt_select | alt(" ")   | escape
+}
+
+test "in a burst of keys, Alt takes away its own character and no other" (burst: List<Typed>) {
+  set_time_limit(120s)
+  (window, typed) = (window_on(mornings), burst.first_items(6))
+  expect outcome(window, [typed.map(key => key.keys).join("")])[0]
+    == outcome(window, typed.map(key => copy key.alone))[0]
 }

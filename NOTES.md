@@ -17,6 +17,7 @@
 11. An exemption never changes the leave-by time of a driver without a permit, and never makes a permit holder leave earlier.
 12. A permit holder is excused from paying or a limit only where the sign says so, and never from no parking or loading.
 13. Quick taps of `y`, or holding it down, take one tip at most.
+14. A letter typed with Alt never changes a rule.
 
 ## Other rules
 - The week repeats, from Monday to Sunday. There are no dates, holidays or clock changes.
@@ -40,6 +41,7 @@
 - `y` in the editor takes the tip as `v` and then `y` would, and one `u` takes that back. The cursor, any block and the chosen limit stay, and nothing is saved. With no tip, or at the question about quitting, it changes nothing.
 - Because of rule 4, `y` takes a tip only if its row has shown the whole change. If the tip has more changes, `y` says to press `v`, however early it comes. It's ignored if the window cuts off the hours or the rule's name, which one of 80 by 18 never does.
 - `y` takes a tip only once its row has been up for a second, with no other `y` in that second. An earlier `y` changes nothing and says to wait, even if the program was busy and comes to it later. The second counts from when the row is drawn. It starts again when the grid changes, or the row comes back after a suggestion's view, the question about quitting or a window that cut it off. No other key starts it again.
+- Alt and a character counts as Esc alone, on any screen. So does Esc and a character that arrive together. Esc and a later key are two keys, and so are Esc and an arrow, or Esc and Ctrl-C. An arrow that the terminal marks as having Alt does nothing.
 - A window smaller than 80 by 18 may cut things off.
 - A suggested change that's too wide for the window takes two rows. If the list then has no room under the grid, the grid and its legend are left out while that suggestion is shown. If it only just fits, the heading above the sign is left out.
 - While a suggestion is shown, only `y`, `v`, Esc, scrolling and Ctrl-C work. It can't be approved in a window smaller than 80 by 18, which might hide its changes. A `y` that's typed before the suggestion has been drawn, or within a millisecond of that, is ignored.

@@ -41,6 +41,8 @@ Tip: SAT, 9AM-9:30AM → 2 HR PAID PARKING saves 1 line. y approve  v view
 | PgUp, PgDn | Scroll a long sign |
 | `s`, `q` | Save the sign's text, and quit |
 
+Alt and a character does what Esc does, and the character does nothing. Terminals send it as Esc and that character, so there's a limit to telling the two apart. A character counts as Alt if it comes within 50 ms of Esc, or if both were typed while the program was busy. A key whose bytes arrive further apart than that, as they may on a poor remote link, can't be told from typing: Alt-F, or even End, may then paint, and Left may answer `d` at the question about quitting.
+
 To try it, press Space, Right 17 times, Down 4 times and `p`. The sign reads `PAID PARKING: MON-FRI, 9AM-6PM`.
 
 For a residential sign, start on a new one. Press Left twice, Space, Right 19 times and Down 4 times to select the hours, then `t` four times and `w`. The sign reads `2 HR PARKING: MON-FRI, 8AM-6PM`. Then press Home, Space, End and Down 6 times to select the whole week, and `e`:
@@ -95,6 +97,7 @@ These proofs stop short of the keyboard and the screen. What each key does, how 
 - That approving does what the screen lists, which is read off the smallest window, and that `y` does nothing until the suggestion has been drawn, even if it was typed during a slow key. The program can't tell when a remote terminal shows what it drew.
 - That `y` in the editor does what the tip row says, which is read off the smallest window, and that it does nothing if the window cuts off its hours or its rule.
 - That `y` takes a tip just if its row has been up for a second, with the same grid and no other `y`. Drawn keys at drawn speeds are compared with a model.
+- That Alt and a character does just what Esc does. Every printable ASCII character is tried on every screen.
 - That the warning is drawn and stays up, and that `s` does nothing until half a second after it has been drawn. Two windows and edits by hand take drawn turns on one file, and are compared with a model after every key.
 - That her own failed save brings no warning.
 - That a file in a missing folder is refused at the start, and that a pipe or a device is refused without waiting, at the start or at a save.

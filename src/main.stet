@@ -46,8 +46,8 @@ fn file_named(options: Options) -> Path {
 // How long the program has to finish after a signal such as SIGTERM.
 const time_to_stop = 5s
 
-// With the mouse off, the sign's text can be selected and copied. No key uses Alt, so Esc and a
-// quick second key count as two.
+// With the mouse off, the sign's text can be selected and copied. Esc and a quick second key
+// arrive as two, and alt.stet decides whether they were Alt.
 const screen_options = ui.Options { uses_mouse: false, uses_alt: false }
 
 // Takes over the terminal, runs the view until it ends, and then puts the terminal back.

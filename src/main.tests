@@ -126,9 +126,9 @@ test "a y that's typed ahead doesn't take a tip that was never drawn" {
 // Esc and P may begin a terminal's reply, so they're held back for a moment.
 test "Alt and a letter paints nothing, even if its two bytes come in two reads" {
   Fs.files["sign.txt"] = copy nights.bytes
-  Stdin.after(1s + each(0ms, 10ms, 45ms), each("n", "P"))
-  Stdin.after(2s, "sq")
-  expect run_with("\x1b") == 0 and Fs.files["sign.txt"] == nights
+  Stdin.after(500ms, "\x1b")
+  Stdin.after(500ms + each(0ms, 10ms, 45ms), each("n", "P"))
+  expect run_with("sq") == 0 and Fs.files["sign.txt"] == nights
 }
 
 test "Esc and a later letter are two keys" {

@@ -2,6 +2,7 @@
 import io
 import extra/term_ui as ui
 import extra/tui { Key, Run, Style }
+import ./alt { AltFilter, is_escape }
 import ./app { App, Brush, Command, Refusal }
 import ./document { Document }
 import ./grid_view
@@ -26,6 +27,7 @@ pub data State {
   suggestion: Sighting = Sighting(time_to_read: 0s),
   tip: Sighting = Sighting(time_to_read: 1s),
   warning: Sighting = Sighting(time_to_read: 500ms),
+  alt_filter: AltFilter = AltFilter(),
 }
 
 table command_for(key: Key) -> Command? {
@@ -38,7 +40,6 @@ table command_for(key: Key) -> Command? {
   :char('+') or :char('=') => :move(:minutes(1))
   :char('-')               => :move(:minutes(-1))
   :char(' ')               => :toggle_block
-  :escape                  => :cancel
   :char('u')               => :undo
   :char('v')               => :review
   :char('y')               => :approve
@@ -78,9 +79,9 @@ pub fn show(edit state: State) {
 
   file_status(state.document)
   state.warning.watch("warning", is_on_screen: state.document.has_warning())
-  ui.intercept_keys(_ => {
+  ui.intercept_keys(event => {
     _ = state.warning.note_key()
-    false
+    state.alt_filter.drops(event)
   })
 
   body(edit state.document.app, edit state.suggestion, edit state.tip, state.is_confirming_quit)
@@ -142,7 +143,11 @@ fn quit_dialog(edit state: State) {
     }
 
     if is_typed('d') { ui.quit() }
-    if ui.is_pressed(:escape) { state.is_confirming_quit = false }
+    ui.on_event(event => {
+      if not is_escape(event) { return false }
+      state.is_confirming_quit = false
+      true
+    })
   })
 }
 
@@ -181,6 +186,7 @@ fn body(edit app: App, edit suggestion: Sighting, edit tip: Sighting, is_covered
 
 // The grid shows capitals, so those work too.
 fn command_in(event: tui.Event) -> Command? {
+  if is_escape(event) { return :cancel }
   :key(key, :plain) = event else return none
   command_for(if key is :char(typed) { :char(typed.lower_ascii()) } else { key })
 }

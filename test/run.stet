@@ -97,8 +97,8 @@ fn main() {
   window.quit()
   if io.read_text("sign.txt") != saved { panic("an s after the warning didn't save her sign") }
 
-  // Alt-F and Alt-Shift-P, and then Alt-L while the program is busy.
-  run([("", "Tip:"), ("\x1bf", ""), ("\x1bP", ""), ("", ""), ("fufu", ""), ("\x1bls", "")])
+  // Alt-F and Alt-Shift-P, and then Alt-R and Alt-L behind keys that keep the program busy.
+  run([("", "Tip:"), ("\x1bf", ""), ("\x1bP", ""), ("", ""), ("fu\x1br", ""), ("\x1bls", "")])
   if io.read_text("sign.txt") != saved { panic("Alt and a letter changed the rules") }
 
   check_tip(ragged_sign(rules))

@@ -162,6 +162,35 @@ test "a file that misuses an exemption or a limit is refused, with the line and 
   expect Log.lines == ["curbsign: sign.txt isn't a sign: line 2: {reason}"]
 }
 
+const weekdays = "PAID PARKING: MON-FRI, 8AM-6PM\n"
+
+test "a file is refused if some of its words would be dropped, with the line and the reason" {
+  no_effect = "it would have no effect, since no half hour that it names gets its rule"
+  stray_day = "a day after EXCEPT isn't among the days before it"
+  (line, reason) = each(
+    ("NO PARKING: TUE, 8AM-10AM (EXCEPT AS ABOVE)", no_effect),
+    ("NO PARKING: SAT EXCEPT SAT, 9AM-5PM", no_effect),
+    ("NO PARKING: MON-FRI EXCEPT WED, SAT, 6PM-8PM", stray_day),
+    ("NO PARKING: MON-FRI EXCEPT WED, SAT, 9AM-5PM", stray_day),
+  )
+
+  Fs.files["sign.txt"] = copy "{weekdays}{line}\n".bytes
+  expect run_with("sq") == 1 and Fs.files["sign.txt"] == "{weekdays}{line}\n"
+  expect Log.lines == ["curbsign: sign.txt isn't a sign: line 2: {reason}"]
+}
+
+test "a line opens if it's true of some half hour, even if it adds nothing" {
+  (line, above) = each(
+    ("PAID PARKING: TUE, 8AM-10AM", ""),
+    ("FREE PARKING: SUN, ALL DAY", ""),
+    ("NO PARKING: TUE, 7AM-10AM (EXCEPT AS ABOVE)", "NO PARKING: TUE, 7AM-8AM\n"),
+    ("NO PARKING: FRI-TUE EXCEPT SUN, 6PM-8PM", "NO PARKING: MON, TUE, FRI & SAT, 6PM-8PM\n"),
+  )
+
+  Fs.files["sign.txt"] = copy "{weekdays}{line}\n".bytes
+  expect run_with("sq") == 0 and Fs.files["sign.txt"] == "{above}{weekdays}"
+}
+
 test "an exemption alone makes another sign, and an s soon after the warning leaves it" {
   run_as_written()
   by_hand = "PAID PARKING, PERMITS EXEMPT: MON-FRI, 9AM-6PM\n"

@@ -141,6 +141,15 @@ test "a sign that appears gets a warning, which doesn't let her replace what isn
   }
 }
 
+test "a save leaves a line that was added by hand and would have no effect" {
+  var (_, b) = two_windows()
+  by_hand = "{paid}NO PARKING: TUE, 9AM-10AM (EXCEPT AS ABOVE)\n"
+  io.save("elm.txt", by_hand)
+  b.press("ns")
+  expect b.top_row() == "NOT SAVED: elm.txt now holds something that isn't a sign"
+  expect file() == by_hand
+}
+
 test "a pipe in the file's place fails the save, and she can go on and save once it's gone" {
   var (_, b) = two_windows()
   io.remove("elm.txt")

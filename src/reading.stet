@@ -12,7 +12,9 @@ pub table Problem | message: LogLine {
   bad_exemption   | "only paid or time-limited parking can have PERMITS EXEMPT"
   bad_days        | "expected days, such as MON-FRI"
   bad_times       | "expected a start and a later end, on the hour or half hour, such as 9AM-5:30PM"
+  stray_day       | "a day after EXCEPT isn't among the days before it"
   contradiction   | "it contradicts a line above it"
+  no_effect       | "it would have no effect, since no half hour that it names gets its rule"
 }
 
 pub data Unreadable { line_number: Size, problem: Problem }
@@ -21,10 +23,17 @@ pub data Unreadable { line_number: Size, problem: Problem }
 pub fn read_sign(text: Str) -> Week {
   claim never uses Rule.heading
 
+  // No line is dropped: each is true of some half hour of the grid.
+  claim if succeeds {
+    every line in text.upper_ascii().lines() {
+      line.is_blank() or is_true_somewhere(read_line(line), result)
+    }
+  }
+
   var posted: [Rule?; slots_per_week] = [none; slots_per_week]
   for index, line in text.upper_ascii().lines() {
     if line.is_blank() { continue }
-    post_line(edit posted, line.trim()) catch problem {
+    post_line(edit posted, read_line(line)) catch problem {
       fail Unreadable { line_number: index + 1, problem }
     }
   }
@@ -34,17 +43,28 @@ pub fn read_sign(text: Str) -> Week {
   grid
 }
 
-fn post_line(edit posted: [Rule?; slots_per_week], line: Str) {
-  (heading, some(rest)) = line.cut(':') else fail Problem.bad_rule
+// With `gives_way`, the lines above this one win wherever they overlap it.
+data Line { rule: Rule, slots: List<Slot>, gives_way: Bool }
+
+spec fn is_true_somewhere(line: Line, grid: Week) -> Bool {
+  any slot in line.slots { grid.rules[slot] == line.rule }
+}
+
+fn post_line(edit posted: [Rule?; slots_per_week], line: Line) {
+  for slot in line.slots {
+    match posted[slot] {
+      none => posted[slot] = line.rule
+      some(above) => if above != line.rule and not line.gives_way { fail Problem.contradiction }
+    }
+  }
+}
+
+fn read_line(text: Str) -> Line {
+  (heading, some(rest)) = text.trim().cut(':') else fail Problem.bad_rule
   rule = read_rule(heading)
   when = rest.trim()
   gives_way = when == "ALL OTHER TIMES" or when.ends_with(" (EXCEPT AS ABOVE)")
-  for slot in read_period(when.trim_suffix(" (EXCEPT AS ABOVE)")) {
-    match posted[slot] {
-      none => posted[slot] = rule
-      some(above) => if above != rule and not gives_way { fail Problem.contradiction }
-    }
-  }
+  Line { rule, slots: read_period(when.trim_suffix(" (EXCEPT AS ABOVE)")), gives_way }
 }
 
 fn read_rule(heading: Str) -> Rule {

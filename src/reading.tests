@@ -149,3 +149,79 @@ test "a period with two ends is read as just the time between them, or else refu
     }
   }
 }
+
+// Some days in a row, which may cross the end of the week.
+data Span { first: Day, more: Day }
+
+fn Span.days(self) -> List<Int> { List.filled_by(@more + 1, offset => (@first + offset) % 7) }
+
+fn Span.words(self) -> Text {
+  names = @days().map(day => copy wording.day_names[day])
+  if @more == 0 { names[0] } else { "{names[0]}-{names[@more]}" }
+}
+
+test "EXCEPT takes away days that came before it, and may name no other" {
+  named = Span { first: each(0..7), more: each(0..7) }
+  for first in 0..7 {
+    for more in 0..7 {
+      excepted = Span { first, more }
+      line = "NO PARKING: {named.words()} EXCEPT {excepted.words()}, 9AM-5PM"
+      kept = named.days().filter(day => not excepted.days().has(day))
+      if excepted.days().any(day => not named.days().has(day)) {
+        expect problem_in(line) == :stray_day
+      } else if kept.is_empty() {
+        expect problem_in(line) == :no_effect
+      } else {
+        expect read_sign(line) == week_of(kept.map(day => hours(:no_parking, day, day, 9, 17)))
+      }
+    }
+  }
+}
+
+// There are few of each, so that lines often overlap.
+table Heading | words: Str     | rule: Rule {
+  no_parking  | "NO PARKING"   | :no_parking
+  paid        | "PAID PARKING" | :paid(:unlimited, :not_exempt)
+  free        | "FREE PARKING" | :free
+}
+
+table When | words: Str               | first: Day | last: Day | from: Int | to: Int {
+  always   | "DAILY, ALL DAY"         | mon        | sun       | 0         | 24
+  weekdays | "MON-FRI, 8AM-6PM"       | mon        | fri       | 8         | 18
+  inside   | "TUE, 8AM-10AM"          | tue        | tue       | 8         | 10
+  astride  | "TUE, 7AM-10AM"          | tue        | tue       | 7         | 10
+  night    | "SUN, 10PM-9AM NEXT DAY" | sun        | sun       | 22        | 33
+  weekend  | "FRI 5PM TO MON 9AM"     | fri        | fri       | 17        | 81
+}
+
+data ByHand { heading: Heading, when: When, gives_way: Bool }
+
+test "a file opens just if no line contradicts a higher one, and each is true of some half hour" (
+  lines: List<ByHand>,
+) {
+  // The grid is painted from the bottom line up, so the higher one wins.
+  var text = "", blocks = List<samples.Block>()
+  for index, line in lines.first_items(5) {
+    ByHand { heading, when, gives_way } = line
+    text.add("{heading.words}: {when.words}{if gives_way { " (EXCEPT AS ABOVE)" } else { "" }}\n")
+    blocks.insert(0, hours(heading.rule, when.first, when.last, when.from, when.to))
+    grid = week_of(blocks)
+    named = week_of([samples.Block { ..blocks[0], rule: :permit }])
+    rules = List
+      .filled_by(336, slot => slot)
+      .filter(slot => named.rules[slot] == :permit)
+      .map(slot => grid.rules[slot])
+
+    if not gives_way and rules.any(rule => rule != heading.rule) {
+      expect read_sign(text) fails Unreadable { line_number: index + 1, problem: :contradiction }
+      return
+    }
+
+    if not rules.has(heading.rule) {
+      expect read_sign(text) fails Unreadable { line_number: index + 1, problem: :no_effect }
+      return
+    }
+
+    expect read_sign(text) == grid
+  }
+}

@@ -18,6 +18,7 @@
 12. A permit holder is excused from paying or a limit only where the sign says so, and never from no parking or loading.
 13. Quick taps of `y`, or holding it down, take one tip at most.
 14. A letter typed with Alt never changes a rule.
+15. Every line of a file that opens is true of some half hour of my grid, and every sign that the program writes still opens.
 
 ## Other rules
 - The week repeats, from Monday to Sunday. There are no dates, holidays or clock changes.
@@ -45,7 +46,7 @@
 - A window smaller than 80 by 18 may cut things off.
 - A suggested change that's too wide for the window takes two rows. If the list then has no room under the grid, the grid and its legend are left out while that suggestion is shown. If it only just fits, the heading above the sign is left out.
 - While a suggestion is shown, only `y`, `v`, Esc, scrolling and Ctrl-C work. It can't be approved in a window smaller than 80 by 18, which might hide its changes. A `y` that's typed before the suggestion has been drawn, or within a millisecond of that, is ignored.
-- A file that was edited by hand may use lower case and blank lines. It's refused, with the line's number, if a line can't be read, contradicts one above it, exempts permits from a rule that's neither paid nor time-limited, or says just `PARKING` with no limit. A period has to end after it starts, so one that comes round to its own day says `NEXT`, as in `MON 6PM TO NEXT MON 3PM`.
+- A file that was edited by hand may use lower case and blank lines. It's refused, with the line's number, if a line can't be read, contradicts one above it, exempts permits from a rule that's neither paid nor time-limited, or says just `PARKING` with no limit. It's also refused if a day after `EXCEPT` isn't among the days before it, or if none of the half hours that a line names ends up with that line's rule. A line that only repeats what's above still opens. A period has to end after it starts, so one that comes round to its own day says `NEXT`, as in `MON 6PM TO NEXT MON 3PM`.
 - A missing file opens as a new sign only if its folder is there. For a link, that's the folder of the file that it leads to. Otherwise the program refuses to start, and makes no folder.
 - The file has to be an ordinary file, or a link to one. Anything else is refused at once: at the start with exit code 1, and later as a failed save that says why.
 - Saving replaces the whole file with the program's own wording. If it's no longer a sign, or can't be read, the save fails and says why, and she can move the file away and save again.

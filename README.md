@@ -58,6 +58,8 @@ If another window or an edit by hand has put another sign in the file, `s` write
 ## Reading a sign
 Time that no line mentions is free. Hours belong to the day that they start on. `12AM` starts a day, and `MIDNIGHT` ends it. A line that says `(EXCEPT AS ABOVE)` or `ALL OTHER TIMES` gives way to the lines above it. `2 HR PARKING` is open to anyone without paying, for up to two hours. Where a line says `PERMITS EXEMPT`, a permit holder neither pays nor has a limit. The strictest rule comes first, unless the program finds another order that saves a line.
 
+You can edit the file by hand. It's refused, with the line's number and the reason, if a line would have no effect, or if a day after `EXCEPT` isn't among the days before it.
+
 ## How sure it is
 **Proved**
 
@@ -77,7 +79,8 @@ These proofs stop short of the keyboard and the screen. What each key does, how 
 - Undo gives back the grid from before the latest change that hasn't been undone, and does nothing if there isn't one.
 
 *The file*
-- The editor starts only if your file is missing or reads as a sign. Which texts read as a sign, and as what grid, is only tested.
+- The editor starts only if your file is missing or reads as a sign.
+- Every line of a file that opens is true of some half hour of its grid, going by the rule and the hours that the reading code finds in that line. Finding those, checking the days after `EXCEPT`, and that a good sign isn't refused are only tested.
 - Nothing but a save writes a file. It writes the current sign's text to your file, and counts as saved only if the write succeeded.
 - A save first reads the file again. It goes ahead if the file is missing, or holds the current grid, the one that you last saved (or opened, if you haven't saved), or the one that you're being warned about. If it holds any other sign, the save writes nothing and warns about that sign. If it isn't a sign, the save writes nothing.
 - A change that another window or program makes in the instant between that reading and the write can still be lost.

@@ -197,8 +197,16 @@ test "lifting misplaced rules changes no rule, and keeps each one's lines togeth
   expect Set.of(lifted.map(line => line.rule)).size == lifted.size
 }
 
+// A drawn line may be wholly hidden by those above it, which a sign can't have. So each is read by
+// itself, and the higher one wins.
 fn read_back(lines: [Statement]) -> Week {
-  reading.read_sign(lines.map(line => wording.statement_text(line)).join("\n"))
+  var grid = Week {}
+  for line in reverse lines {
+    named = reading.read_sign(wording.statement_text(Statement { ..line, rule: :no_parking }))
+    SlotSet.of_rule(named, :no_parking).each(slot => grid.rules[slot] = line.rule)
+  }
+
+  grid
 }
 
 // Each of these takes a line more if the search for few lines breaks its ties by rank.

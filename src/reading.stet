@@ -31,7 +31,13 @@ pub fn read_sign(text: Str) -> Week {
   }
 
   var posted: [Rule?; slots_per_week] = [none; slots_per_week]
-  for index, line in text.upper_ascii().lines() {
+  capitals = text.upper_ascii()
+  lines = capitals.lines()
+  for index, line in lines {
+    invariant every above in lines[..index] {
+      above.is_blank() or (read_line(above) succeeds and is_posted(read_line(above), posted))
+    }
+
     if line.is_blank() { continue }
     post_line(edit posted, read_line(line)) catch problem {
       fail Unreadable { line_number: index + 1, problem }
@@ -50,13 +56,26 @@ spec fn is_true_somewhere(line: Line, grid: Week) -> Bool {
   any slot in line.slots { grid.rules[slot] == line.rule }
 }
 
+spec fn is_posted(line: Line, posted: [Rule?; slots_per_week]) -> Bool {
+  any slot in line.slots { posted[slot] == line.rule }
+}
+
 fn post_line(edit posted: [Rule?; slots_per_week], line: Line) {
+  claim every slot in 0..slots_per_week {
+    (old posted)[slot] is none or posted[slot] == (old posted)[slot]
+  }
+
+  claim if succeeds { is_posted(line, posted) }
+
   for slot in line.slots {
     match posted[slot] {
       none => posted[slot] = line.rule
       some(above) => if above != line.rule and not line.gives_way { fail Problem.contradiction }
     }
   }
+
+  // No later line can change these half hours.
+  if not line.slots.any(slot => posted[slot] == line.rule) { fail Problem.no_effect }
 }
 
 fn read_line(text: Str) -> Line {
@@ -174,7 +193,9 @@ fn read_time(text: Str) -> Int {
 fn read_days(text: Str) -> List<Day> {
   (included, excluded) = text.cut_text(" EXCEPT ")
   exceptions = if excluded is some(list) { read_day_list(list) } else { [] }
-  read_day_list(included).filter(day => not exceptions.has(day))
+  days = read_day_list(included)
+  if exceptions.any(day => not days.has(day)) { fail Problem.stray_day }
+  days.filter(day => not exceptions.has(day))
 }
 
 fn read_day_list(text: Str) -> List<Day> {

@@ -61,6 +61,15 @@ test "the count of other changes follows the rule's name" {
     == "Tip: FRI, 9AM-9:30AM → PERMIT ONLY and 2 more saves 1 line. y approve  v view"
 }
 
+test "a tip that y won't take offers only v" {
+  late_weekend = "2 HR PAID PARKING: MON-FRI, 9AM-8PM\n2 HR PAID PARKING: SAT & SUN, 9:30AM-8PM"
+  var editor = Editor(late_weekend, (80, 18))
+  expect tip_on(editor.press(""))
+    == "Tip: SAT, 9AM-9:30AM → 2 HR PAID PARKING and 1 more saves 1 line. v view"
+  expect editor.press("y").contains("Press v") and editor.sign() == late_weekend
+  expect sign_on(editor.press("vy")) == "2 HR PAID PARKING: DAILY, 9AM-8PM\n"
+}
+
 test "a narrow window cuts the tip off, and it keeps to one row" {
   var editor = Editor(late_saturday, (30, 24))
   expect editor.press("").lines()[22..] is [tip, help]

@@ -181,8 +181,15 @@ fn take_tip(week: Week) -> Bool {
   var state = state_with(week)
   var viewed = copy state
   tip = tip_on(press(edit state, "", (80, 18)).text())
+  whole_row = tip_on(press(edit state, "", (160, 18)).text())
   _ = press(edit state, "y", (80, 18))
   taken = copy state.document.app.sign.week
+
+  // The row offers just the keys that work.
+  if whole_row is some(words) {
+    expect words.cut_text(". ").1 == if taken != week { "y approve  v view" } else { "v view" }
+  }
+
   if tip is some(words) and not words.contains(" and ") {
     _ = press(edit viewed, "vy", (80, 18))
     expect taken == with_tip_taken(week, words) and taken == viewed.document.app.sign.week

@@ -1,7 +1,7 @@
 # Notes
 
 ## Open questions
-- **Should `y` take a tip that says `and 2 more`?** It doesn't now. That row gives only the first change, and the others may be on other days and to other rules, so taking it would break rule 4. The row reads as you asked, and `y` changes nothing and says to press `v`. If the count is enough for you, rule 4 needs new words.
+None.
 
 ## Rules that must always hold
 1. Reading my sign back gives exactly my grid, with every limit and exemption, even where a period crosses midnight or the end of the week.
@@ -38,7 +38,7 @@
 - A curb that's always free has a sign of no lines, which is saved as an empty file.
 - A suggestion may loosen a rule or tighten it. On a sign of more than about ten lines, only the smallest ideas are tried.
 - A suggestion moves the start or the end of a period, on one day or on all the days that share it, or repeats a short period on other days, or drops a line, or gives two lines the same hours. Other small changes aren't looked for, so the tips may miss a saving.
-- The tip is the first suggestion. Its one row gives the hours of its first change, the rule that they'd get, and how many more changes there are.
+- The tip is the first suggestion. Its one row gives the hours of its first change, the rule that they'd get, and how many more changes there are. It offers `y` only if there are no more.
 - `y` in the editor takes the tip as `v` and then `y` would, and one `u` takes that back. The cursor, any block and the chosen limit stay, and nothing is saved. With no tip, or at the question about quitting, it changes nothing.
 - Because of rule 4, `y` takes a tip only if its row has shown the whole change. If the tip has more changes, `y` says to press `v`, however early it comes. It's ignored if the window cuts off the hours or the rule's name, which one of 80 by 18 never does.
 - `y` takes a tip only once its row has been up for a second, with no other `y` in that second. An earlier `y` changes nothing and says to wait, even if the program was busy and comes to it later. The second counts from when the row is drawn. It starts again when the grid changes, or the row comes back after a suggestion's view, the question about quitting or a window that cut it off. No other key starts it again.

@@ -51,7 +51,7 @@ For a residential sign, start on a new one. Press Left twice, Space, Right 19 ti
 
 The grid shows time-limited hours as `W`, and exempt hours with a small `w` or `p`.
 
-The tip row gives some hours, and the rule that they'd get to save a line. Press `y` to take the tip, and `u` if you want the old grid back. Nothing is saved until you press `s`. `y` works once the row has been up for a second with no other `y`, so a double tap or a held key takes one tip at most. A tip that says `and 2 more` has changes that its row doesn't show, so `y` won't take it there. Press `v` to see them all, and then `y`.
+The tip row gives some hours, and the rule that they'd get to save a line. Press `y` to take the tip, and `u` if you want the old grid back. Nothing is saved until you press `s`. `y` works once the row has been up for a second with no other `y`, so a double tap or a held key takes one tip at most. A tip that says `and 2 more` has changes that its row doesn't show, so it offers only `v`, and `y` won't take it there. Press `v` to see them all, and then `y`.
 
 If another window or an edit by hand has put another sign in the file, `s` writes nothing and warns on the top row. Press `s` again to replace that sign. For the first half second `s` is ignored, so a double tap replaces nothing.
 
@@ -98,7 +98,7 @@ These proofs stop short of the keyboard and the screen. What each key does, how 
 - That the words mean to a person what the reading code takes them to mean.
 - The leave-by words. Every day and time, and every length of stay, is read back. On drawn grids, each driver's row is read off the screen and compared with the proved time, and the rows of drivers without a permit are compared with and without exemptions.
 - That approving does what the screen lists, which is read off the smallest window, and that `y` does nothing until the suggestion has been drawn, even if it was typed during a slow key. The program can't tell when a remote terminal shows what it drew.
-- That `y` in the editor does what the tip row says, which is read off the smallest window, and that it does nothing if the window cuts off its hours or its rule.
+- That the tip row offers `y` just if `y` can take it, that `y` does what the row says, which is read off the smallest window, and that it does nothing if the window cuts off its hours or its rule.
 - That `y` takes a tip just if its row has been up for a second, with the same grid and no other `y`. Drawn keys at drawn speeds are compared with a model.
 - That Alt and a character does just what Esc does. Every printable ASCII character is tried on every screen.
 - That the warning is drawn and stays up, and that `s` does nothing until half a second after it has been drawn. Two windows and edits by hand take drawn turns on one file, and are compared with a model after every key.

@@ -26,8 +26,12 @@ pub fn hint(suggestions: [Suggestion]) {
 
 fn tip_text(best: Suggestion) -> Text {
   changes = best.changes()
-  more = if changes.size > 1 { " and {changes.size - 1} more" } else { "" }
-  "{tip_start(changes[0])}{more} saves {lines_saved(best)}. y approve  v view"
+  (start, saving) = (tip_start(changes[0]), "saves {lines_saved(best)}")
+  if changes.size > 1 {
+    "{start} and {changes.size - 1} more {saving}. v view"
+  } else {
+    "{start} {saving}. y approve  v view"
+  }
 }
 
 // Whether the window shows a tip as far as the end of its rule's name. A row that's cut off loses

@@ -58,7 +58,7 @@ test "the tip names the hours, the rule that they'd get and both keys" {
 test "the count of other changes follows the rule's name" {
   var editor = Editor(three_late_days)
   expect tip_on(editor.press(""))
-    == "Tip: FRI, 9AM-9:30AM → PERMIT ONLY and 2 more saves 1 line. y approve  v view"
+    == "Tip: FRI, 9AM-9:30AM → PERMIT ONLY and 2 more saves 1 line. v view"
 }
 
 test "a tip that y won't take offers only v" {

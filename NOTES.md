@@ -19,6 +19,7 @@ None.
 13. Quick taps of `y`, or holding it down, take one tip at most.
 14. A letter typed with Alt never changes a rule.
 15. Every line of a file that opens is true of some half hour of my grid, and every sign that the program writes still opens.
+16. In a window of 80 by 18 or more, I can read why a save failed, whatever the file is called.
 
 ## Other rules
 - The week repeats, from Monday to Sunday. There are no dates, holidays or clock changes.
@@ -43,6 +44,7 @@ None.
 - Because of rule 4, `y` takes a tip only if its row has shown the whole change. If the tip has more changes, `y` says to press `v`, however early it comes. It's ignored if the window cuts off the hours or the rule's name, which one of 80 by 18 never does.
 - `y` takes a tip only once its row has been up for a second, with no other `y` in that second. An earlier `y` changes nothing and says to wait, even if the program was busy and comes to it later. The second counts from when the row is drawn. It starts again when the grid changes, or the row comes back after a suggestion's view, the question about quitting or a window that cut it off. No other key starts it again.
 - Alt and a character counts as Esc alone, on any screen. So does Esc and a character that arrive together. Esc and a later key are two keys, and so are Esc and an arrow, or Esc and Ctrl-C. An arrow that the terminal marks as having Alt does nothing.
+- If the top row is too wide, the file's name loses as much of its front as it must, marked by `…`, so that the rest of the row is whole.
 - A window smaller than 80 by 18 may cut things off.
 - A suggested change that's too wide for the window takes two rows. If the list then has no room under the grid, the grid and its legend are left out while that suggestion is shown. If it only just fits, the heading above the sign is left out.
 - While a suggestion is shown, only `y`, `v`, Esc, scrolling and Ctrl-C work. It can't be approved in a window smaller than 80 by 18, which might hide its changes. A `y` that's typed before the suggestion has been drawn, or within a millisecond of that, is ignored.

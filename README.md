@@ -102,6 +102,7 @@ These proofs stop short of the keyboard and the screen. What each key does, how 
 - That `y` takes a tip just if its row has been up for a second, with the same grid and no other `y`. Drawn keys at drawn speeds are compared with a model.
 - That Alt and a character does just what Esc does. Every printable ASCII character is tried on every screen.
 - That the warning is drawn and stays up, and that `s` does nothing until half a second after it has been drawn. Two windows and edits by hand take drawn turns on one file, and are compared with a model after every key.
+- That the top row shows why a save failed at 80 columns, whatever the reason and the file's name.
 - That her own failed save brings no warning.
 - That a file in a missing folder is refused at the start, and that a pipe or a device is refused without waiting, at the start or at a save.
 - That a rule's lines stay together, and that a sign leaves the order only to save a line. On grids of up to five rules, signs are compared with every order that would put a stricter rule higher.

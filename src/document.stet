@@ -7,8 +7,12 @@ import ./reading
 import ./week { Week }
 
 pub type NotSaved =
-  | failed(Text)        // with the reason
+  | failed(name: Text, reason: Text)  // The reason is worded to come straight after the name.
   | another_sign(Week)  // The file held this grid, so she's warned before it's replaced.
+
+fn failure(error: io.Error) -> NotSaved {
+  :failed(error.path, io.Error { ..error, path: "" }.unquoted())
+}
 
 pub type Document {
   pub app: App,
@@ -141,10 +145,10 @@ pub fn Document.save(edit self) -> Bool {
   claim never uses files except [sign_in, io.save]
 
   found = sign_in(@path) catch e {
-    @not_saved = :failed(match e {
-      io.Error(reason) => "{reason.unquoted()}"
-      reading.Unreadable(_) => "{@path.display()} now holds something that isn't a sign"
-    })
+    @not_saved = match e {
+      io.Error(error) => failure(error)
+      reading.Unreadable(_) => :failed(@path.display(), " now holds something that isn't a sign")
+    }
 
     return false
   }
@@ -159,7 +163,7 @@ pub fn Document.save(edit self) -> Bool {
   }
 
   io.save(@path, @app.sign.text) catch e {
-    @not_saved = :failed("{e.unquoted()}")
+    @not_saved = failure(e)
 
     // It may have replaced the file before it failed, and she needs no warning about her own sign.
     left = sign_in(@path) catch _ { return false }

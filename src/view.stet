@@ -1,5 +1,6 @@
 // What the screen shows, and what each key does.
 import io
+import unicode
 import extra/term_ui as ui
 import extra/tui { Key, Run, Style }
 import ./alt { AltFilter, is_escape }
@@ -20,6 +21,7 @@ const status_rows = 1
 const least_review_rows = 3  // its title, a row of the sign, and the keys
 const bold = Style { bold: true }
 const dim = Style { dim: true }
+const alarm = Style { color: :red, bold: true }
 
 pub data State {
   document: Document,
@@ -115,12 +117,13 @@ fn is_typed(letter: Char) -> Bool {
 
 fn file_status(document: Document) {
   if document.not_saved is some(why) {
-    reason: Str = match why {
-      :failed(message) => message
-      :another_sign(_) => "the file now holds another sign. Press s again to replace it"
+    return match why {
+      :failed(name, reason) => row_with_name("NOT SAVED: ", name, reason, alarm)
+      :another_sign(_) => ui.label(
+        "NOT SAVED: the file now holds another sign. Press s again to replace it",
+        style: alarm,
+      )
     }
-
-    return ui.label("NOT SAVED: {reason}", style: Style { color: :red, bold: true })
   }
 
   status = if document.has_unsaved_changes() {
@@ -131,7 +134,28 @@ fn file_status(document: Document) {
     "saved"
   }
 
-  ui.label("Curb sign ({status}): {document.path.display()}", style: bold)
+  row_with_name("Curb sign ({status}): ", document.path.display(), "", bold)
+}
+
+fn row_with_name(before: Str, name: Str, after: Str, style: Style) {
+  ui.with_size(height: :fixed(status_rows), (columns, _) => {
+    ui.label(fitted(before, name, after, columns), style: style)
+  })
+}
+
+// The name loses as much of its front as it must. `unicode.truncate_start` won't do, since it gives
+// no width to a tab or a control character, and a label does.
+fn fitted(before: Str, name: Str, after: Str, columns: Size) -> Text {
+  whole = "{before}{name}{after}"
+  if tui.display_width(whole) <= columns { return whole }
+
+  var kept = ""
+  for character in reverse unicode.graphemes(name).list() {
+    if tui.display_width("{before}…{character}{kept}{after}") > columns { break }
+    kept.insert(0, character)
+  }
+
+  "{before}…{kept}{after}"
 }
 
 fn quit_dialog(edit state: State) {
@@ -290,7 +314,7 @@ fn heading(title: Str) {
 
 fn help(app: App) {
   if app.refusal is some(refusal) {
-    ui.label(refusal_text(refusal), style: Style { color: :red, bold: true })
+    ui.label(refusal_text(refusal), style: alarm)
   } else if app.cursor.is_selecting() {
     ui.label("Selected {wording.period_text(app.cursor.selection())}. Paint it, or Esc to cancel.")
   } else {

@@ -105,6 +105,7 @@ fn main() {
   check_permit_zone()
   check_names()
   check_pipe()
+  check_long_name()
 }
 
 // On the most ragged street, y gives what v and y do, however long it's held.
@@ -153,6 +154,22 @@ fn check_pipe() {
   window.press("s", "(saved)")
   window.quit()
   if io.read_text("pine.txt") != one_rule { panic("it didn't save once the pipe was gone") }
+}
+
+// The name is nearly as long as a path can be.
+fn check_long_name() {
+  folder_name = "{"north/".repeat(500)}south"
+  folder = Path.inside(".", folder_name) else panic("it's below this folder")
+  file: Path = "{folder}/elm.txt"
+  io.make_folders(folder)
+
+  var window = Window.open("{folder_name}/elm.txt")
+  window.press("", "Curb sign (new): …")
+  file_details.make_pipe(file, 0o600)
+  window.press("s", "h/elm.txt: it's a pipe, a socket or a device that can't be used here")
+  io.remove(file)
+  window.press("s", "Curb sign (saved): …")
+  window.quit()
 }
 
 // However a file is named, it's refused at the start, or else one s saves it. This needs the built

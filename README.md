@@ -100,7 +100,7 @@ These proofs stop short of the keyboard and the screen. What each key does, how 
 - That approving does what the screen lists, which is read off the smallest window, and that `y` does nothing until the suggestion has been drawn, even if it was typed during a slow key. The program can't tell when a remote terminal shows what it drew.
 - That the tip row offers `y` just if `y` can take it, that `y` does what the row says, which is read off the smallest window, and that it does nothing if the window cuts off its hours or its rule.
 - That `y` takes a tip just if its row has been up for a second, with the same grid and no other `y`. Drawn keys at drawn speeds are compared with a model.
-- That Alt and a character does just what Esc does. Every printable ASCII character is tried on every screen.
+- That Alt and a character does just what Esc does. Every printable ASCII character is tried in the editor, in a suggestion's view and at the question about quitting.
 - That the warning is drawn and stays up, and that `s` does nothing until half a second after it has been drawn. Two windows and edits by hand take drawn turns on one file, and are compared with a model after every key.
 - That the top row shows why a save failed at 80 columns, whatever the reason and the file's name.
 - That her own failed save brings no warning.

@@ -49,7 +49,7 @@ test "holding y takes one tip, and so does a double tap after v" {
   expect sign_on(window.screen) == saturday_mended
 }
 
-// No sum of these is within a few milliseconds of a second, which is the time to draw a frame.
+// These are multiples of 10 ms, so no key comes in the 2 ms that the program adds to its second.
 table Pause   | length: Duration {
   a_tap       | 130ms
   a_beat      | 610ms

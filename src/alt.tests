@@ -2,26 +2,21 @@
 import io
 import system { FakeDisk }
 import ./samples { tuesday_sign }
-import ./screens { Window, down, end, home, left, right, sign_on, up, wait }
+import ./screens { sign_on }
+import ./window { Window, down, end, escape, home, left, right, up }
 
 with Fs, Disk, FileInfo, FileControl = FakeDisk.new()
 
-const escape = "\x1b"
 const mornings = "NO PARKING: MON-FRI, 7AM-9:30AM\n"
 
 fn alt(character: Str) -> Text { "{escape}{character}" }
 
-fn window_on(sign: Str) -> Window {
-  io.save("elm.txt", sign)
-  Window("elm.txt", (100, 24))
-}
-
 test "Alt and a letter neither paints, quits, undoes nor saves, but Esc and a later letter does" {
-  var window = window_on(mornings)
+  var window = Window.on_sign(mornings)
   for keys in [alt("f"), alt("l"), alt("q"), " {right}{alt("l")}"] {
     window.press(keys)
     expect sign_on(window.screen) == mornings and window.top_row() == "Curb sign (saved): elm.txt"
-    expect not window.session.has_quit() and not window.screen.contains("Selected")
+    expect not window.has_quit() and not window.screen.contains("Selected")
   }
 
   window.press("{left}{escape}")
@@ -32,14 +27,14 @@ test "Alt and a letter neither paints, quits, undoes nor saves, but Esc and a la
 }
 
 test "Alt and a letter closes a suggestion or the question, and Esc and an arrow are two keys" {
-  var window = window_on(tuesday_sign)
+  var window = Window.on_sign(tuesday_sign)
   window.press("v")
   window.press(alt("y"))
   expect window.screen.contains("Arriving") and sign_on(window.screen) == tuesday_sign
 
   window.press("nq")
   window.press(alt("s"))
-  expect not window.is_asking() and not window.session.has_quit()
+  expect not window.is_asking() and not window.has_quit()
   expect io.read_text("elm.txt") == tuesday_sign
 
   window.press(" ")
@@ -60,10 +55,10 @@ table Screen | keys: Str {
 
 // The file holds another sign by now, so any save would show.
 fn window_at(screen: Screen) -> Window {
-  var window = window_on(tuesday_sign)
+  var window = Window.on_sign(tuesday_sign)
   io.save("elm.txt", mornings)
   window.press(screen.keys)
-  _ = wait(edit window.session, edit window.state)
+  window.wait()
   window
 }
 
@@ -72,7 +67,7 @@ fn outcome(take window: Window, bursts: [Text]) -> List<(Text, Text, Bool)> {
   var seen = List<(Text, Text, Bool)>()
   for keys in [bursts, ["y"]] {
     for burst in keys { window.press_after(100ms, burst) }
-    seen.push((window.screen, io.read_text("elm.txt"), window.session.has_quit()))
+    seen.push((window.screen, io.read_text("elm.txt"), window.has_quit()))
   }
 
   seen
@@ -109,7 +104,7 @@ table Typed  | keys: Text | alone: Str {
 
 test "in a burst of keys, Alt takes away its own character and no other" (burst: List<Typed>) {
   set_time_limit(120s)
-  (window, typed) = (window_on(mornings), burst.first_items(6))
+  (window, typed) = (Window.on_sign(mornings), burst.first_items(6))
   expect outcome(window, [typed.map(key => key.keys).join("")])[0]
     == outcome(window, typed.map(key => copy key.alone))[0]
 }

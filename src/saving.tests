@@ -3,14 +3,11 @@ import file_details
 import io
 import system { FakeDisk }
 import ./reading
-import ./screens { Window, wait }
 import ./sign { Sign }
 import ./week { Week }
+import ./window { Window, down, escape, right, smallest }
 
 with Fs, Disk, FileInfo, FileControl = FakeDisk.new()
-
-const right = "\x1b[C"
-const down = "\x1b[B"
 
 const warning = "NOT SAVED: the file now holds another sign. Press s again to replace it"
 const saved = "Curb sign (saved): elm.txt"
@@ -26,7 +23,7 @@ fn file() -> Text? {
 
 fn two_windows() -> (Window, Window) {
   io.save("elm.txt", paid)
-  (Window(), Window())
+  (Window.open("elm.txt", smallest), Window.open("elm.txt", smallest))
 }
 
 // Both have the file open, and then A saves her sign.
@@ -55,7 +52,7 @@ test "a double tap only warns, and she can then save and quit" {
   b.press("q")
   expect b.is_asking()
   b.press("s")
-  expect b.session.has_quit() and file() == sign_of_b
+  expect b.has_quit() and file() == sign_of_b
 }
 
 test "s is ignored for half a second after a warning, whatever she types meanwhile" {
@@ -111,9 +108,9 @@ test "she's warned afresh about yet another sign" {
 test "save and quit warns too, and stays in the editor" {
   var (_, b) = after_a_saves()
   b.press("{down}l{each("qs", "qss", "sqs")}")
-  expect b.top_row() == warning and not b.is_asking() and not b.session.has_quit()
+  expect b.top_row() == warning and not b.is_asking() and not b.has_quit()
   b.press("qd")
-  expect b.session.has_quit() and file() == sign_of_a
+  expect b.has_quit() and file() == sign_of_a
 }
 
 test "there's no warning if the file has nothing to lose" {
@@ -129,7 +126,7 @@ test "there's no warning if the file has nothing to lose" {
 }
 
 test "a sign that appears gets a warning, which doesn't let her replace what isn't a sign" {
-  var b = Window()
+  var b = Window.open("elm.txt", smallest)
   io.save("elm.txt", each("NO PARKING: AT ALL TIMES", ""))
   b.press("ns")
   expect b.top_row() == warning
@@ -166,7 +163,7 @@ test "a pipe in the file's place fails the save, and she can go on and save once
 test "a warning counts as unsaved, and stays through an undo, a suggestion and a question" {
   var (_, b) = after_a_saves()
   b.press("{down}ls")
-  for keys in ["v", "\x1b", "u", "q"] {
+  for keys in ["v", escape, "u", "q"] {
     b.press(keys)
     expect b.top_row() == warning
     expect b.screen.contains("Suggestion 1") == (keys == "v") and b.is_asking() == (keys == "q")
@@ -221,7 +218,7 @@ table Keys   | typed: List<Text> {
   paint      | ["r"]
   undo       | ["u"]
   move       | [right]
-  escape     | ["\x1b"]
+  escape     | [escape]
 }
 
 table Edit   | text: Text? {
@@ -251,7 +248,7 @@ fn Officer.press(edit self, key: Str, on_screen: Week, edit text: Text?) {
   is_unsaved = @has_failed or @warned_of is not none or @own != on_screen
   if key == "q" and is_unsaved { @is_asked = true }
   if key == "q" and not is_unsaved { @has_quit = true }
-  if key == "\x1b" { @is_asked = false }
+  if key == escape { @is_asked = false }
   if key is not ("s" | "S") { return }
 
   is_quitting = replace(edit @is_asked, false)
@@ -286,15 +283,15 @@ test "whoever writes the file, s replaces just what she knows of or was shown a 
     edit window = windows[who]
     edit officer = officers[who]
     if turn.waits {
-      _ = wait(edit window.session, edit window.state)
+      window.wait()
       officer.has_seen_warning = true
     }
 
     for key in turn.keys.typed {
       if officer.has_quit { break }
       window.type_ahead(key)
-      officer.press(key, window.state.document.app.sign.week, edit text)
-      expect file() == text and window.session.has_quit() == officer.has_quit
+      officer.press(key, window.grid(), edit text)
+      expect file() == text and window.has_quit() == officer.has_quit
       if officer.has_quit { break }
       expect (window.top_row() == warning) == (officer.warned_of is not none)
       expect window.is_asking() == officer.is_asked

@@ -49,53 +49,6 @@ pub fn wait(edit session: ui.Session, edit state: view.State) -> tui.Frame {
   }
 }
 
-// An editor whose clock runs on from one key to the next.
-pub data Window { state: view.State, session: ui.Session, screen: Text = "" }
-
-pub fn Window.new(path: Path = "elm.txt", size: (Int, Int) = (80, 18)) -> Window {
-  var window = Window {
-    state: view.State { document: Document.open(path) },
-    session: ui.Session.new(size),
-  }
-
-  window.send("")
-  window
-}
-
-// She waits for the screen, and then her keys arrive in one burst.
-pub fn Window.press(edit self, keys: Str) {
-  _ = wait(edit @session, edit @state)
-  @type_ahead(keys)
-}
-
-// These keys are already there when the program has finished with the last ones.
-pub fn Window.type_ahead(edit self, keys: Str) {
-  @session.advance(1s)
-  @send(keys)
-}
-
-// The program has nothing to do for this long, and then her keys arrive.
-pub fn Window.press_after(edit self, delay: Duration, keys: Str) {
-  var remaining = delay
-  while @session.next_timeout() is some(timeout) and timeout < remaining {
-    @session.advance(timeout)
-    remaining -= timeout
-    _ = render(edit @session, edit @state)
-  }
-
-  @session.advance(remaining)
-  @send(keys)
-}
-
-fn Window.send(edit self, keys: Str) {
-  @session.send_keys(keys, uses_alt: false)
-  @screen = render(edit @session, edit @state).text()
-}
-
-pub fn Window.top_row(self) -> Str { @screen.cut('\n').0.trim() }
-
-pub fn Window.is_asking(self) -> Bool { @screen.contains("The sign isn't saved") }
-
 // Takes the cursor to this minute, and returns the screen.
 pub fn screen_at(edit state: view.State, arrival: Minute, size: (Int, Int) = (80, 24)) -> Text {
   edit app = state.document.app

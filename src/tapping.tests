@@ -1,24 +1,19 @@
 // An officer presses y at her own speed, which may be too fast to read the tip.
-import io
 import system { FakeDisk }
 import ./app { App }
 import ./reading
 import ./samples { saturday_mended, tuesday_sign }
-import ./screens { Window, right, row, sign_on }
+import ./screens { row, sign_on }
+import ./window { Window, escape, right }
 
 with Fs, Disk, FileInfo, FileControl = FakeDisk.new()
 
 const reading_time = 2s
 
-fn window_on(sign: Str) -> Window {
-  io.save("elm.txt", sign)
-  Window("elm.txt", (100, 24))
-}
-
 fn says_to_wait(screen: Str) -> Bool { screen.lines()[23].contains("wait a second") }
 
 test "a double tap takes one tip, and the next is taken once she has read it" {
-  var window = window_on(tuesday_sign)
+  var window = Window.on_sign(tuesday_sign)
   window.press_after(reading_time, "y")
   window.press_after(100ms, "y")
   expect sign_on(window.screen) == saturday_mended and says_to_wait(window.screen)
@@ -36,7 +31,7 @@ test "a double tap takes one tip, and the next is taken once she has read it" {
 }
 
 test "holding y takes one tip, and so does a double tap after v" {
-  var window = window_on(tuesday_sign)
+  var window = Window.on_sign(tuesday_sign)
   window.press_after(reading_time, "y")
   window.press_after(700ms, "y")
   for _ in 0..90 { window.press_after(33ms, "y") }
@@ -69,12 +64,12 @@ table Action   | keys: List<Text> {
   paint_undo   | ["r", "u"]
   undo         | ["u"]
   save         | ["s"]
-  escape       | ["\x1b"]
+  escape       | [escape]
   view         | ["v"]
-  view_close   | ["v", "\x1b"]
+  view_close   | ["v", escape]
   view_approve | ["v", "y"]
   ask          | ["q"]
-  ask_stay     | ["q", "\x1b"]
+  ask_stay     | ["q", escape]
   narrow       | [resize]
   narrow_widen | [resize, resize]
 }
@@ -88,24 +83,23 @@ type Reader { window: Window, unbroken: Duration = 0s, is_narrow: Bool = false }
 
 // Nothing is saved yet, so q asks.
 fn Reader.new(sign: Str) -> Reader {
-  var window = window_on("PERMIT ONLY: MON, 9AM-9:30AM\n")
+  var window = Window.on_sign("PERMIT ONLY: MON, 9AM-9:30AM\n")
   window.state.document.app = App(reading.read_sign(sign))
   window.press_after(0s, "")
   Reader { window }
 }
 
 fn Reader.press(edit self, pause: Duration, key: Str) {
-  (screen, week) = (copy @window.screen, copy @window.state.document.app.sign.week)
+  (screen, week) = (copy @window.screen, @window.grid())
   has_row = screen.contains("Tip:") and not @window.is_asking() and not @is_narrow
   @unbroken += pause
   @window.press_after(pause, key)
   if key == resize {
     @is_narrow = not @is_narrow
-    @window.session.resize((if @is_narrow { 30 } else { 100 }, 24))
-    @window.press_after(0s, "")
+    @window.resize((if @is_narrow { 30 } else { 100 }, 24))
   }
 
-  has_changed = @window.state.document.app.sign.week != week
+  has_changed = @window.grid() != week
   is_y = key is "y" | "Y"
   if is_y and screen.contains("Arriving") {
     is_offered = has_row and not screen.contains(" more saves")
@@ -125,7 +119,7 @@ fn play(sign: Str, turns: [(Pause, Action)]) {
   var reader = Reader(sign)
   for (pause, action) in turns {
     for index, key in action.keys {
-      if reader.window.session.has_quit() { return }
+      if reader.window.has_quit() { return }
       reader.press(if index == 0 { pause.length } else { Pause.a_tap.length }, key)
     }
   }
@@ -155,7 +149,7 @@ test "a tip that has more changes says to press v, however early the y" {
   sign = "PERMIT ONLY: MON-THU, 9AM-6PM\nPERMIT ONLY: FRI-SUN, 9:30AM-6PM"
   play(sign, [(each(Pause.all), :take_tip)])
 
-  var window = window_on(sign)
+  var window = Window.on_sign(sign)
   window.press_after(0s, "y")
   expect window.screen.contains("Press v")
 }

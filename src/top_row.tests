@@ -3,7 +3,7 @@ import file_details
 import io
 import system { FakeDisk }
 import extra/tui
-import ./screens { Window }
+import ./window { Window, smallest }
 
 with Fs, Disk, FileInfo, FileControl = FakeDisk.new()
 
@@ -12,15 +12,14 @@ const not_a_sign = " now holds something that isn't a sign"
 const a_pipe = ": it's a pipe, a socket or a device that can't be used here"
 
 fn top_row_at(edit window: Window, columns: Int) -> Text {
-  window.session.resize((columns, 18))
-  window.press("")
+  window.resize((columns, 18))
   window.top_row()
 }
 
 test "a long name loses its front, so that she can read why a save failed" {
   path: Path = "Documents/parking-signs/2027/north-district/elm-street-100-block-east-side.txt"
   Fs.files[path.display()] = copy paid.bytes
-  var window = Window(path, (80, 24))
+  var window = Window.open(path, (80, 24))
   expect window.top_row()
     == "Curb sign (saved): …signs/2027/north-district/elm-street-100-block-east-side.txt"
 
@@ -52,7 +51,7 @@ fn window_with(status: Status, name: Str) -> Window {
   if name.cut_last('/') is (folder, some(_)) { io.make_folders(system.any_path(folder)) }
   if status != :new { io.save(path, paid) }
 
-  var window = Window(path)
+  var window = Window.open(path, smallest)
   match status {
     :new | :saved | :unsaved => {}
     :spoiled => io.save(path, "ask about Sunday")

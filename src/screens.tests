@@ -84,6 +84,12 @@ pub fn time_named(time: Str) -> Int {
   (hour % 12 + if half == "PM" { 12 } else { 0 }) * 60 + minute
 }
 
+// Reads a time such as "MON 3:59PM" as minutes since the start of the week.
+pub fn minute_named(when: Str) -> Int {
+  (day, some(time)) = when.cut(' ') else panic("{when} has no time")
+  day_named(day) * 1440 + time_named(time)
+}
+
 // The text of the sign that's on the screen.
 pub fn sign_on(screen: Str) -> Text {
   var sign = ""

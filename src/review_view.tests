@@ -1,17 +1,15 @@
 // These go by the screen alone: what she reads there has to be what `y` then does.
 import system { FakeDisk }
-import extra/term_ui as ui
 import ./reading
 import ./samples {
   Stroke, fri, half_hours, hours, mon, noise, ordinary_curb, painted_with, sat, sun, thu, week_of,
   with_a_slip,
 }
-import ./screens { press, render, right, row, sign_on, state_with, wait }
+import ./screens { row, sign_on }
 import ./week { Rule, Slot, Week, all_rules }
+import ./window { Window, escape, page_down, right, smallest }
 
 with Fs, Disk = FakeDisk.new()
-
-const smallest_window = (80, 18)
 
 fn rule_named(heading: Str) -> Rule { reading.read_sign("{heading}: AT ALL TIMES").rules[0] }
 
@@ -37,24 +35,23 @@ fn with_listed_changes(take week: Week, screen: Str) -> Week {
 
 // Views and approves the first few suggestions, each from the same grid, and returns how many.
 fn approve_each(week: Week, at_most: Int = 3) -> Int {
-  start = state_with(week)
-  count = min(start.document.app.suggestions.size, at_most)
+  start = Window.on_grid(week, smallest)
+  count = min(start.state.document.app.suggestions.size, at_most)
   for index in 0..count {
-    var state = copy start
-    screen = press(edit state, "v".repeat(index + 1), smallest_window).text()
-    roomy = press(edit state, "", (120, 18 + 2 * start.document.app.sign.line_count()))
-    expect state.document.app.sign.week == week
+    var window = copy start
+    window.press("v".repeat(index + 1))
+    (screen, offered) = (copy window.screen, window.sign())
+    expect window.grid() == week
 
-    _ = press(edit state, "y", smallest_window)
-    approved = state.document.app.sign
-    expect with_listed_changes(week, screen) == approved.week
-    expect sign_on(roomy.text()) == approved.text
+    window.press("y")
+    approved = window.state.document.app.sign
+    expect with_listed_changes(week, screen) == approved.week and offered == approved.text
 
-    saved = start.document.app.sign.text.lines().size - approved.text.lines().size
+    saved = start.state.document.app.sign.text.lines().size - approved.text.lines().size
     expect saved > 0 and row(screen, "Suggestion").contains(": saves {saved} line")
 
-    _ = press(edit state, "u")
-    expect state.document.app.sign.week == week
+    window.press("u")
+    expect window.grid() == week
   }
 
   count
@@ -97,8 +94,9 @@ test "six changes are all on the screen, above a sign that has no room" {
   var blocks: List<samples.Block> = [half_hours(:permit, mon, sat, 40, 41)]
   for index, rule in all_rules[..6] { blocks.push(hours(rule, sun, sun, index * 3, index * 3 + 3)) }
 
-  var state = state_with(week_of(blocks))
-  expect press(edit state, "v", smallest_window).text().count(" → ") == 6
+  var window = Window.on_grid(week_of(blocks), smallest)
+  window.press("v")
+  expect window.screen.count(" → ") == 6
   expect approve_each(week_of(blocks)) == 1
 }
 
@@ -109,9 +107,10 @@ test "the widest changes are all on the screen, with the grid if there's room fo
     half_hours(:paid(:half_hour, :exempt), mon, days - 1, 47, 48),
   ])
 
-  var state = state_with(week)
   for rows in [18, 24] {
-    screen = press(edit state, "\x1bv", (80, rows)).text()
+    var window = Window.on_grid(week, (80, rows))
+    window.press("v")
+    screen = window.screen
     expect screen.count("→ 15 MIN PAID PARKING, PERMITS EXEMPT") == days
     expect screen.contains("y approve") and sign_on(screen).ends_with("EXEMPT: AT ALL TIMES\n")
     expect screen.contains("12am") == (days <= 3 or rows == 24)
@@ -132,9 +131,9 @@ table Burst       | keys: Str {
   approve         | "y"
   view_and_accept | "vy"
   approve_twice   | "yy"
-  escape          | "\x1b"
+  escape          | escape
   view_again      | "\x1b{right}v"
-  scroll          | "\x1b[6~"
+  scroll          | page_down
   unused_key      | "x"
 }
 
@@ -145,30 +144,27 @@ const late_friday =
   week_of([hours(:permit, mon, thu, 9, 18), half_hours(:permit, fri, fri, 19, 36)])
 
 test "y approves just if she has waited with that suggestion on the screen" (turns: List<Turn>) {
-  var state = state_with(late_friday), session = ui.Session.new((80, 24))
+  var window = Window.on_grid(late_friday, (80, 24))
   var columns = 80, has_seen = false, has_read_tip = false
-  session.send_keys("v")
-  _ = render(edit session, edit state)
+  window.press("v")
 
   for turn in turns.first_items(8) {
     if turn.waits {
-      screen = wait(edit session, edit state).text()
-      has_seen = screen.contains("but alters these rules")
+      window.wait()
+      has_seen = window.screen.contains("but alters these rules")
 
       // After Esc she's in the editor, whose tip is whole at either width.
-      has_read_tip = screen.contains("Tip:")
+      has_read_tip = window.screen.contains("Tip:")
     }
 
-    session.advance(1s)
     if turn.resizes {
       (columns, has_seen) = (if columns == 80 { 79 } else { 80 }, false)
-      session.resize((columns, 24))
+      window.session.resize((columns, 24))
     }
 
-    session.send_keys(turn.burst.keys, uses_alt: false)
-    _ = render(edit session, edit state)
+    window.type_ahead(turn.burst.keys)
 
-    is_approved = state.document.app.sign.week != late_friday
+    is_approved = window.grid() != late_friday
     expect is_approved == ((has_seen or has_read_tip) and turn.burst is :approve | :approve_twice)
     if is_approved { return }
     if turn.burst is not (:scroll | :unused_key) { has_seen = false }

@@ -1,64 +1,5 @@
-// Draws the whole screen for a test, and reads its words as a person would. None of the reading
-// uses the program's own names or arithmetic.
-import extra/term_ui as ui
-import extra/tui
-import ./document { Document }
-import ./view
-import ./week { Minute, Week }
-
-pub const left = "\x1b[D"
-pub const right = "\x1b[C"
-pub const up = "\x1b[A"
-pub const down = "\x1b[B"
-pub const home = "\x1b[H"
-pub const end = "\x1b[F"
-
-pub fn state_with(week: Week) -> view.State { view.State { document: Document("sign.txt", week) } }
-
-// She waits for the screen before each `y`, as she has to, and after Esc, which would otherwise
-// read as Alt.
-pub fn press(edit state: view.State, keys: Str, size: (Int, Int) = (80, 24)) -> tui.Frame {
-  var session = ui.Session.new(size)
-
-  // A new session has a new clock.
-  state = view.State { document: state.document, is_confirming_quit: state.is_confirming_quit }
-  var burst = ""
-  for key in keys.chars {
-    if key == 'y' or (burst.ends_with("\x1b") and key != '[') {
-      session.send_keys(replace(edit burst, ""), uses_alt: false)
-      _ = wait(edit session, edit state)
-      session.advance(1s)
-    }
-
-    burst.push_char(key)
-  }
-
-  session.send_keys(burst, uses_alt: false)
-  render(edit session, edit state)
-}
-
-pub fn render(edit session: ui.Session, edit state: view.State) -> tui.Frame {
-  session.render((edit provider) => with ui.View = edit provider { view.show(edit state) })
-}
-
-// She types nothing until the program has drawn the screen, and has nothing left to do.
-pub fn wait(edit session: ui.Session, edit state: view.State) -> tui.Frame {
-  loop {
-    frame = render(edit session, edit state)
-    session.advance(session.next_timeout() else return frame)
-  }
-}
-
-// Takes the cursor to this minute, and returns the screen.
-pub fn screen_at(edit state: view.State, arrival: Minute, size: (Int, Int) = (80, 24)) -> Text {
-  edit app = state.document.app
-  while app.cursor.slot() != arrival / 30 { app.apply(:move(:half_hours(1))) }
-  while app.cursor.minute != arrival {
-    app.apply(:move(:minutes(if app.cursor.minute < arrival { 1 } else { -1 })))
-  }
-
-  press(edit state, "", size).text()
-}
+// Reads the screen's words as a person would. None of this uses the program's own names or
+// arithmetic.
 
 // Returns the row that begins with these words, with single spaces.
 pub fn row(screen: Str, start: Str) -> Text {

@@ -1,7 +1,8 @@
 import system { FakeDisk }
 import ./samples { Stroke, hours, mon, ordinary_curb, painted_with, week_of }
-import ./screens { day_named, row, screen_at, state_with, time_named }
+import ./screens { day_named, row, time_named }
 import ./statement
+import ./window { Window }
 
 with Fs, Disk = FakeDisk.new()
 
@@ -74,16 +75,16 @@ const drivers: List<(Text, Driver)> = [
 
 // Takes the cursor to each arrival, and compares what the screen says with the proved answer.
 fn expect_told_the_truth(week: Week, arrivals: [Minute]) {
-  var state = state_with(week)
+  var window = Window.on_grid(week, (80, 24))
   for arrival in arrivals {
-    screen = screen_at(edit state, arrival)
-    title = row(screen, "Arriving")
+    window.arrive_at(arrival)
+    title = row(window.screen, "Arriving")
     (when, some(rule)) = title.trim_prefix("Arriving ").cut_text(": ") else panic("it has no rule")
     expect read_deadline(when.words().list(), 0) == arrival
     expect rule.starts_with("{week.rules[arrival / 30].heading()} ─")
 
     for (name, driver) in drivers {
-      told = row(screen, name)
+      told = row(window.screen, name)
       due = stay.leave_by(week, driver, arrival)
       expect_verdict(told.trim_prefix("{name} "), week, driver, arrival, due)
     }
@@ -159,11 +160,12 @@ test "exemptions change no word of the rows of the drivers who have no permit" (
     exempted.rules[slot] = plain.rules[slot].with_permits(:exempt)
   }
 
-  var before = state_with(plain), after = state_with(exempted)
+  var before = Window.on_grid(plain, (80, 24)), after = Window.on_grid(exempted, (80, 24))
   for arrival in arrivals {
-    (old_screen, new_screen) = (screen_at(edit before, arrival), screen_at(edit after, arrival))
+    before.arrive_at(arrival)
+    after.arrive_at(arrival)
     for name in ["Not paying", "Paying", "Delivery"] {
-      expect row(new_screen, name) == row(old_screen, name)
+      expect row(after.screen, name) == row(before.screen, name)
     }
   }
 }

@@ -1,20 +1,13 @@
-// A Session runs the view with no terminal.
 import io
 import system { FakeDisk }
 import ./samples { Stroke, painted_with }
-import ./screens { down, end, home, left, press, render, right, row, sign_on, state_with, up }
-
-with Fs, Disk, FileInfo = FakeDisk.new()
-
-// Selects Monday to Friday, from 9AM to 6PM.
-const working_hours = " " + right.repeat(17) + down.repeat(4)
-
-fn frame_after(keys: Str, size: (Int, Int) = (80, 24)) -> tui.Frame {
-  var state = State { document: Document("sign.txt", none) }
-  press(edit state, keys, size)
+import ./screens { row, sign_on }
+import ./window {
+  Window, down, end, escape, home, left, page_down, right, screen_after, smallest, up,
+  working_hours,
 }
 
-fn screen_after(keys: Str) -> Text { frame_after(keys).text() }
+with Fs, Disk, FileInfo = FakeDisk.new()
 
 test "a new week is free" {
   expect screen_after("").contains("WED {"·".repeat(48)}")
@@ -29,9 +22,10 @@ test "each brush paints the half hour at the cursor" {
 }
 
 test "a block is shown before it's painted" {
-  frame = frame_after(working_hours)
-  expect frame.text().contains("Selected MON-FRI, 9AM-6PM.")
-  expect ui.highlighted_text(frame).trim() == List.filled(5, "·".repeat(18)).join("\n")
+  var window = Window.blank()
+  window.press(working_hours)
+  expect window.screen.contains("Selected MON-FRI, 9AM-6PM.")
+  expect ui.highlighted_text(window.frame()).trim() == List.filled(5, "·".repeat(18)).join("\n")
 }
 
 test "a block is painted with the chosen limit" {
@@ -53,8 +47,7 @@ test "t goes round the limits, which no parking and permit periods don't take" {
 
 test "each cell of the grid shows its own half hour" (strokes: List<Stroke>) {
   week = painted_with(strokes.first_items(3))
-  var state = state_with(week)
-  screen = press(edit state, "").text()
+  screen = Window.on_grid(week, (80, 24)).screen
   for day, name in ["MON", "TUE", "WED", "THU", "FRI", "SAT", "SUN"] {
     for time, cell in row(screen, name).char_list()[4..4 + 48] {
       rule = week.rules[day * 48 + time]
@@ -76,8 +69,9 @@ test "each cell of the grid shows its own half hour" (strokes: List<Stroke>) {
 }
 
 test "Esc or Space drops a block" {
-  expect screen_after("{working_hours}{each("\x1b", " ")}p")
-    .contains("PAID PARKING: FRI, 5:30PM-6PM")
+  var window = Window.blank()
+  for keys in ["{working_hours}{each(escape, " ")}", "p"] { window.press(keys) }
+  expect window.screen.contains("PAID PARKING: FRI, 5:30PM-6PM")
 }
 
 test "a night can be painted across the end of the week" {
@@ -86,8 +80,10 @@ test "a night can be painted across the end of the week" {
 }
 
 test "a wide window has wider cells, and a tiny one is drawn as far as it goes" {
-  expect frame_after("", (130, 30)).text().contains("WED {"·".repeat(96)}")
-  expect frame_after("n", (each(1, 5, 40), each(1, 3, 10))).rows > 0
+  expect Window.blank((130, 30)).screen.contains("WED {"·".repeat(96)}")
+  var tiny = Window.blank((each(1, 5, 40), each(1, 3, 10)))
+  tiny.press("n")
+  expect tiny.frame().rows > 0
 }
 
 test "each driver is told when to leave, and why" {
@@ -121,50 +117,59 @@ test "a change that would save a line is pointed out" {
 }
 
 test "a review lists the change, marks it, and shows the sign that would result" {
-  frame = frame_after("{early_wednesday}v")
-  expect frame.text().contains("Suggestion 1 of 2: saves 1 line")
-  expect frame.text().contains("WED, 8:30AM-9AM: PAID PARKING → FREE PARKING")
-  expect frame.text().contains("PAID PARKING: MON-FRI, 9AM-6PM")
-  expect ui.highlighted_text(frame).trim() == "·"
+  var window = Window.blank()
+  window.press("{early_wednesday}v")
+  expect window.screen.contains("Suggestion 1 of 2: saves 1 line")
+  expect window.screen.contains("WED, 8:30AM-9AM: PAID PARKING → FREE PARKING")
+  expect window.screen.contains("PAID PARKING: MON-FRI, 9AM-6PM")
+  expect ui.highlighted_text(window.frame()).trim() == "·"
 }
 
 test "y approves, and u takes it back" {
-  for keys in ["vy", "y", "v\x1by"] {
-    expect screen_after("{early_wednesday}{keys}").contains("Sign: 1 line")
-  }
-
-  for keys in ["yu", "vyu", "v\x1b"] {
-    expect screen_after("{early_wednesday}{keys}").contains("Sign: 2 lines")
+  for before_y in ["v", "", "v{escape}"] {
+    var window = Window.blank()
+    window.press("{early_wednesday}{before_y}")
+    expect window.screen.contains("Sign: 2 lines") == (before_y != "v")
+    window.press("y")
+    expect window.screen.contains("Sign: 1 line")
+    window.press("u")
+    expect window.screen.contains("Sign: 2 lines")
   }
 }
 
 test "no other key approves or paints while a suggestion is shown" {
-  expect screen_after("{early_wednesday}v{each("\r", " ", "n", "f", "w", "e", "u")}\x1b")
-    == screen_after(early_wednesday)
+  var window = Window.blank()
+  window.press("{early_wednesday}v")
+  window.press("{each("\r", " ", "n", "f", "w", "e", "u")}{escape}")
+  expect window.screen == screen_after(early_wednesday)
 }
 
 test "a change can't be approved in a window that's too small to show it" {
-  size = each((79, 24), (80, 17))
-  expect frame_after("{early_wednesday}vy", size).text().contains("Enlarge the window")
+  var window = Window.blank(each((79, 24), (80, 17)))
+  for keys in ["{early_wednesday}v", "y"] { window.press(keys) }
+  expect window.screen.contains("Enlarge the window")
 }
 
 test "a y that comes as the window grows doesn't approve what it was hiding" {
-  var state = State { document: Document("sign.txt", none) }
-  expect press(edit state, "{early_wednesday}v", (79, 24)).text().contains("Enlarge the window")
+  var window = Window.blank((79, 24))
+  window.press("{early_wednesday}v")
+  window.wait()
+  expect window.screen.contains("Enlarge the window")
 
-  var session = ui.Session.new((80, 24))
-  session.advance(1s)
-  session.send_keys("y")
-  expect render(edit session, edit state).text().contains("Suggestion 1 of 2")
+  window.session.resize((80, 24))  // No frame is drawn between this and the key.
+  window.type_ahead("y")
+  expect window.screen.contains("Suggestion 1 of 2")
 }
 
 test "the longest list of changes fits in the smallest window" {
-  screen = frame_after("tt {down.repeat(5)}lv", (80, 18)).text()
-  expect screen.count("30 MIN LOADING ONLY → FREE PARKING") == 6 and screen.contains("y approve")
+  var window = Window.blank(smallest)
+  window.press("tt {down.repeat(5)}lv")
+  expect window.screen.count("30 MIN LOADING ONLY → FREE PARKING") == 6
+  expect window.screen.contains("y approve")
 }
 
 test "the top row says whether the sign is saved" {
-  expect screen_after("").starts_with("Curb sign (new): sign.txt")
+  expect screen_after("").starts_with("Curb sign (new): elm.txt")
   expect screen_after("n").starts_with("Curb sign (unsaved changes)")
   expect screen_after("ns").starts_with("Curb sign (saved)")
   expect screen_after("nsu").starts_with("Curb sign (unsaved changes)")
@@ -172,12 +177,15 @@ test "the top row says whether the sign is saved" {
 
 test "a sign that hasn't been approved isn't saved" {
   _ = screen_after("{early_wednesday}vs")
-  expect not Fs.files.has("sign.txt")
+  expect not Fs.files.has("elm.txt")
 }
 
 test "no key paints while she's asked about quitting" {
-  expect screen_after("nq").contains("The sign isn't saved")
-  expect screen_after("nqfuvy\x1b") == screen_after("n")
+  var window = Window.blank()
+  window.press("nq")
+  expect window.is_asking()
+  for keys in ["fuv", "y", escape] { window.press(keys) }
+  expect window.screen == screen_after("n")
 }
 
 test "the pointer on the hours never leaves half of a label" {
@@ -188,36 +196,24 @@ test "the pointer on the hours never leaves half of a label" {
 test "a long sign scrolls" {
   ragged = "n{right}l{right}p{right}r{right}t".repeat(4)
   expect not screen_after(ragged).contains("1 HR PAID PARKING")
-  expect screen_after("{ragged}\x1b[6~").contains("1 HR PAID PARKING")
+  expect screen_after("{ragged}{page_down}").contains("1 HR PAID PARKING")
 }
 
-test "no keys crash it, and a save holds the sign that's shown" (choices: List<u8>) {
-  keys = [
-    left,
-    right,
-    up,
-    down,
-    home,
-    end,
-    "+",
-    "-",
-    " ",
-    "t",
-    "n",
-    "l",
-    "p",
-    "w",
-    "e",
-    "r",
-    "f",
-    "u",
-    "v",
-    "y",
-    "\x1b",
-  ]
-  typed = choices.first_items(20).map(choice => copy keys[choice % keys.size]).join("")
-  screen = frame_after("{typed}\x1bs", (120, 60)).text()
-  expect io.read_text("sign.txt") == sign_on(screen)
+test "no keys crash it, and a save holds the sign that's shown" (
+  choices: List<u8>,
+  is_one_burst: Bool,
+) {
+  keys = [left, right, up, down, home, end, escape] + "+- tnlpwerfuvy".chars.map(key => "{key}")
+  typed = choices.first_items(20).map(choice => copy keys[choice % keys.size])
+  var window = Window.blank((120, 60))
+  if is_one_burst {
+    window.press(typed.join(""))
+  } else {
+    for key in typed { window.press(key) }
+  }
+
+  for key in [escape, "s"] { window.press(key) }
+  expect io.read_text("elm.txt") == sign_on(window.screen)
 }
 
 type Press =
@@ -239,30 +235,31 @@ test "only a brush, e, u or a y that could be seen alters the grid, and s saves 
   presses: List<Press>,
 ) {
   set_time_limit(120s)
-  var state = State { document: Document("sign.txt", none) }, size = (120, 60)
-  _ = press(edit state, early_wednesday)
+  var size = (120, 60), window = Window.blank(size)
+  window.press(early_wednesday)
   for pressed in presses.first_items(12) {
-    screen = press(edit state, "", size).text()
-    (week, file) =
-      (copy state.document.app.sign.week, Fs.files.get("sign.txt").map(bytes => copy bytes))
-    is_asking = screen.contains("The sign isn't saved")
+    screen = copy window.screen
+    (week, file) = (window.grid(), Fs.files.get("elm.txt").map(bytes => copy bytes))
+    is_asking = window.is_asking()
     is_editing = screen.contains("Arriving") and not is_asking
 
     if pressed == :shrink {
       size = if size.0 == 120 { (79, 60) } else { (120, 60) }
+      window.resize(size)
     }
 
-    _ = press(edit state, key_for(pressed), size)
+    window.press(key_for(pressed))
+    if window.has_quit() { window = Window(window.state.document, size) }
 
     has_whole_tip = is_editing and screen.contains("Tip:") and not screen.contains(" more saves")
     may_alter = (is_editing and pressed is :paint | :exempt | :undo)
       or (pressed == :approve and (has_whole_tip or screen.contains("but alters these rules")))
-    expect may_alter or state.document.app.sign.week == week
+    expect may_alter or window.grid() == week
 
     if pressed == :save and (is_editing or is_asking) {
-      expect io.read_text("sign.txt") == sign_on(press(edit state, "", (120, 60)).text())
+      expect io.read_text("elm.txt") == window.sign()
     } else {
-      expect Fs.files.get("sign.txt") == file
+      expect Fs.files.get("elm.txt") == file
     }
   }
 }
@@ -276,7 +273,7 @@ table key_for(pressed: Press) -> Str {
   :undo    => "u"
   :view    => "v"
   :approve => "y"
-  :escape  => "\x1b"
+  :escape  => escape
   :save    => "s"
   :quit    => "q"
   :shrink  => ""

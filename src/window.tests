@@ -48,6 +48,11 @@ pub fn Window.on_sign(sign: Str, size: (Int, Int) = usual) -> Window {
   Window.open("elm.txt", size)
 }
 
+// A new sign, whose file isn't there yet.
+pub fn Window.blank(size: (Int, Int) = (80, 24)) -> Window {
+  Window(Document("elm.txt", none), size)
+}
+
 // As if this grid had been opened, but it writes no file.
 pub fn Window.on_grid(week: Week, size: (Int, Int) = usual) -> Window {
   Window(Document("elm.txt", week), size)
@@ -128,3 +133,10 @@ pub fn Window.top_row(self) -> Str { @screen.cut('\n').0.trim() }
 pub fn Window.is_asking(self) -> Bool { @screen.contains("The sign isn't saved") }
 
 pub fn Window.has_quit(self) -> Bool { @session.has_quit() }
+
+// The screen of a new sign, after one `press`.
+pub fn screen_after(keys: Str) -> Text {
+  var window = Window.blank()
+  window.press(keys)
+  window.screen
+}

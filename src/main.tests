@@ -3,6 +3,8 @@ import sockets { FakeSignals }
 import system { FakeDisk, FakeEnv, FakeLog, FakeStdin, FakeStdout }
 import tasks
 import unix { FakeTerminal }
+import ./samples { paid_sign, paid_with_no_parking }
+import ./window { Window, down, right, whole_week }
 
 with Env = FakeEnv.new(),
   Fs, Disk, FileInfo = FakeDisk.new(),
@@ -47,6 +49,45 @@ fn run_with(keys: Str) -> u8 {
   run_as_written()
   Stdin.after(1s, keys)
   main()
+}
+
+fn start_with_paid_sign() {
+  Terminal.columns = 100
+  Fs.files["sign.txt"] = copy paid_sign.bytes
+}
+
+// What it wrote once it had left the full screen.
+fn printed() -> Text {
+  (_, some(after)) = Stdout.out.cut_bytes("\x1b[?1049l") else panic("it didn't leave")
+  after.utf8_lossy()
+}
+
+test "Ctrl-C during a suggestion prints her own sign, and leaves the file" {
+  start_with_paid_sign()
+  Stdin.after(2s, "qt{right}{down}+")
+  Stdin.after(3s, "\x03")
+  expect run_with("nv") == 130 and Stdout.out.contains("Suggestion 1")
+  expect printed() == paid_with_no_parking and Fs.files["sign.txt"] == paid_sign
+}
+
+test "SIGTERM prints an unsaved sign, leaves the file, and ends the program by that signal" {
+  start_with_paid_sign()
+  Signals.after(2s, :term)
+  _ = run_with("n")
+  expect printed() == paid_with_no_parking and Fs.files["sign.txt"] == paid_sign
+  expect Signals.exit_signal == :term
+}
+
+test "capitals quit, save and discard, and a free curb is saved as an empty file" {
+  start_with_paid_sign()
+  Stdin.after(2s, "S")
+  expect run_with("{whole_week}fQ") == 0 and Stdout.out.contains("The sign isn't saved")
+  expect Fs.files["sign.txt"].is_empty()
+
+  window = Window.open("sign.txt")
+  expect window.top_row() == "Curb sign (saved): sign.txt"
+    and window.screen.contains("Sign: 0 lines")
+  expect run_with("nQD") == 0 and Fs.files["sign.txt"].is_empty()
 }
 
 test "a saved sign is opened, added to and saved again" {

@@ -1,4 +1,4 @@
-// Weeks for the tests of every module.
+// Weeks and signs for the tests of every module.
 import random
 import ./statement { Period }
 import ./week { Day, Rule, Week, all_rules, wrap_slot }
@@ -10,6 +10,23 @@ pub const thu = 3
 pub const fri = 4
 pub const sat = 5
 pub const sun = 6
+
+pub const paid_sign = "PAID PARKING: MON-FRI, 9AM-6PM\n"
+
+// The paid sign, after `n` at the cursor's first place.
+pub const paid_with_no_parking = """
+  NO PARKING: MON, 9AM-9:30AM
+  PAID PARKING: MON-FRI, 9AM-6PM (EXCEPT AS ABOVE)
+
+  """
+
+pub const high_street_sign = """
+  NO PARKING: MON-FRI, 4PM-6PM
+  30 MIN LOADING ONLY: MON-FRI, 7AM-9AM
+  PERMIT ONLY: DAILY, 10PM-6AM NEXT DAY
+  2 HR PAID PARKING: MON-SAT, 9AM-8PM (EXCEPT AS ABOVE)
+
+  """
 
 // Its tip mends Saturday, and the tip after that drops Tuesday's hour.
 pub const tuesday_sign = """

@@ -31,12 +31,14 @@ pub fn minute_named(when: Str) -> Int {
   day_named(day) * 1440 + time_named(time)
 }
 
-// The text of the sign that's on the screen.
+// The text of the sign that's on the screen, without its scrollbar.
 pub fn sign_on(screen: Str) -> Text {
   var sign = ""
   for line in screen.lines() {
     for letter in "NLPpWwR·".chars {
-      if line.strip_prefix(" {letter}  ") is some(words) { sign.add("{words.trim()}\n") }
+      if line.strip_prefix(" {letter}  ") is some(words) {
+        sign.add("{words.trim_suffix("┃").trim()}\n")
+      }
     }
   }
 

@@ -3,7 +3,7 @@ import io
 import system { FakeDisk }
 import ./reading
 import ./samples {
-  Stroke, half_hours, hours, mon, ordinary_curb, painted_with, sun, week_of, with_a_slip,
+  Stroke, half_hours, hours, mon, ordinary_curb, paid_sign, painted_with, sun, week_of, with_a_slip,
 }
 import ./screens { row, sign_on }
 import ./week { Rule, Slot, Week, all_rules }
@@ -163,6 +163,26 @@ test "a tip that doesn't show all of its changes isn't taken until she has viewe
   for key in ["v", "y"] { window.press(key) }
   expect window.screen.contains("Selected MON, 9AM-9:30AM.")
   expect window.sign() == "PERMIT ONLY: DAILY, 9AM-6PM\n"
+}
+
+test "a suggestion can save two lines, and one u gives them both back" {
+  sign = """
+    NO PARKING: FRI, 9AM-9:30AM
+    PERMIT ONLY: FRI, 9:30AM-10AM
+    PAID PARKING: MON-FRI, 9AM-6PM (EXCEPT AS ABOVE)
+
+    """
+  var window = Window.on_sign(sign)
+  expect tip_on(window.screen)
+    == "Tip: FRI, 9AM-9:30AM → PAID PARKING and 1 more saves 2 lines. v view"
+  window.press("v")
+  expect row(window.screen, "Suggestion").contains("saves 2 lines")
+  expect window.screen.contains("FRI, 9AM-9:30AM: NO PARKING → PAID PARKING")
+  expect window.screen.contains("FRI, 9:30AM-10AM: PERMIT ONLY → PAID PARKING")
+  window.press("y")
+  expect window.sign() == paid_sign and window.screen.contains("Arriving")
+  window.press("u")
+  expect window.sign() == sign
 }
 
 test "in any window, y takes the tip just if its hours and its rule's whole name are there" {

@@ -1,13 +1,13 @@
 import io
 import system { FakeDisk }
-import ./samples { Stroke, painted_with }
+import ./samples { Stroke, high_street_sign, paid_sign, painted_with }
 import ./screens { row, sign_on }
 import ./window {
-  Window, down, end, escape, home, left, page_down, right, screen_after, smallest, up,
+  Window, down, end, escape, home, left, page_down, page_up, right, screen_after, smallest, up,
   working_hours,
 }
 
-with Fs, Disk, FileInfo = FakeDisk.new()
+with Fs, Disk, FileInfo, FileControl = FakeDisk.new()
 
 test "a new week is free" {
   expect screen_after("").contains("WED {"·".repeat(48)}")
@@ -144,6 +144,17 @@ test "no other key approves or paints while a suggestion is shown" {
   expect window.screen == screen_after(early_wednesday)
 }
 
+test "q, t and moving leave a suggestion's screen as it is" {
+  var window = Window.on_sign(paid_sign)
+  window.press("nv")
+  shown = window.screen
+  expect shown.contains("Suggestion 1")
+  for key in ["q", "t", right, down, "+"] {
+    window.press(key)
+    expect window.screen == shown and not window.has_quit()
+  }
+}
+
 test "a change can't be approved in a window that's too small to show it" {
   var window = Window.blank(each((79, 24), (80, 17)))
   for keys in ["{early_wednesday}v", "y"] { window.press(keys) }
@@ -197,6 +208,48 @@ test "a long sign scrolls" {
   ragged = "n{right}l{right}p{right}r{right}t".repeat(4)
   expect not screen_after(ragged).contains("1 HR PAID PARKING")
   expect screen_after("{ragged}{page_down}").contains("1 HR PAID PARKING")
+}
+
+test "PgDn and PgUp scroll the sign as far as either end" {
+  var window = Window.on_sign(high_street_sign, smallest)
+  lines = high_street_sign.lines()
+  for (key, top) in [
+    ("", 0),
+    (page_down, 1),
+    (page_down, 2),
+    (page_down, 2),
+    (page_up, 1),
+    (page_up, 0),
+  ] {
+    window.press(key)
+    expect sign_on(window.screen).lines() == lines[top..top + 2]
+  }
+}
+
+test "a half hour is two columns wide once there's room for that and the legend" {
+  (columns, monday) =
+    each((125, "MON RRRRRRRRRRRR··L30mP2h"), (126, "MON RRRRRRRRRRRRRRRRRRRRRRRR····L30mLLLLP2h"))
+
+  screen = Window.on_sign(high_street_sign, (columns, 24)).screen
+  expect row(screen, "MON").starts_with(monday)
+  expect screen.contains(" n  No parking      N") and screen.contains(" t  Time limit: NO LIMIT")
+}
+
+test "the reason that a key did nothing stays through a save and a scroll, until she moves" {
+  var window = Window.on_sign(paid_sign)
+  for key in ["w", "s", page_down] {
+    window.press(key)
+    expect window.bottom_row() == "Nothing painted: choose a limit with t, and then press w."
+  }
+
+  before = window.screen
+  window.press("\x1b[1;3C")  // Alt-Right
+  expect window.screen == before
+
+  window.press("+")
+  expect window.screen.contains("Arriving MON 9:01AM")
+  expect window.bottom_row()
+    == "Arrows move  +/- minute  Space select  u undo  PgUp/Dn scroll  s save  q quit"
 }
 
 test "no keys crash it, and a save holds the sign that's shown" (

@@ -130,6 +130,8 @@ pub fn Window.sign(self) -> Text {
 
 pub fn Window.top_row(self) -> Str { @screen.cut('\n').0.trim() }
 
+pub fn Window.bottom_row(self) -> Str { (@screen.lines().last() else panic("it has a row")).trim() }
+
 pub fn Window.is_asking(self) -> Bool { @screen.contains("The sign isn't saved") }
 
 pub fn Window.has_quit(self) -> Bool { @session.has_quit() }

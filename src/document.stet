@@ -7,12 +7,9 @@ import ./reading
 import ./week { Week }
 
 pub type NotSaved =
-  | failed(name: Text, reason: Text)  // The reason is worded to come straight after the name.
+  | failed(io.Error)
+  | not_a_sign          // The file holds something else, so it's left alone.
   | another_sign(Week)  // The file held this grid, so she's warned before it's replaced.
-
-fn failure(error: io.Error) -> NotSaved {
-  :failed(error.path, io.Error { ..error, path: "" }.unquoted())
-}
 
 pub type Document {
   pub app: App,
@@ -146,8 +143,8 @@ pub fn Document.save(edit self) -> Bool {
 
   found = sign_in(@path) catch e {
     @not_saved = match e {
-      io.Error(error) => failure(error)
-      reading.Unreadable(_) => :failed(@path.display(), " now holds something that isn't a sign")
+      io.Error(error) => :failed(error)
+      reading.Unreadable(_) => :not_a_sign
     }
 
     return false
@@ -163,7 +160,7 @@ pub fn Document.save(edit self) -> Bool {
   }
 
   io.save(@path, @app.sign.text) catch e {
-    @not_saved = failure(e)
+    @not_saved = :failed(e)
 
     // It may have replaced the file before it failed, and she needs no warning about her own sign.
     left = sign_in(@path) catch _ { return false }

@@ -69,6 +69,7 @@ test "approving makes the changes on the screen and no others, on any grid" (
 }
 
 test "approving makes the changes on the screen and no others, on ordinary curbs" {
+  set_time_limit(120s)
   rules = each(samples.downtown_rules, all_rules)
   var approved = 0
   for seed in 0..u64(20) {

@@ -1,13 +1,11 @@
 // An officer reads the top row, whatever her file is called.
 import file_details
-import io
 import system { FakeDisk }
-import extra/tui
+import ./samples { paid_sign }
 import ./window { Window, smallest }
 
 with Fs, Disk, FileInfo, FileControl = FakeDisk.new()
 
-const paid = "PAID PARKING: MON-FRI, 9AM-6PM\n"
 const not_a_sign = " now holds something that isn't a sign"
 const a_pipe = ": it's a pipe, a socket or a device that can't be used here"
 
@@ -18,12 +16,12 @@ fn top_row_at(edit window: Window, columns: Int) -> Text {
 
 test "a long name loses its front, so that she can read why a save failed" {
   path: Path = "Documents/parking-signs/2027/north-district/elm-street-100-block-east-side.txt"
-  Fs.files[path.display()] = copy paid.bytes
+  Fs.files[path.display()] = copy paid_sign.bytes
   var window = Window.open(path, (80, 24))
   expect window.top_row()
     == "Curb sign (saved): …signs/2027/north-district/elm-street-100-block-east-side.txt"
 
-  io.save(path, "{paid}ask about Sunday\n")
+  io.save(path, "{paid_sign}ask about Sunday\n")
   window.press("ns")
   expect window.top_row() == "NOT SAVED: …street-100-block-east-side.txt{not_a_sign}"
   expect top_row_at(edit window, 160) == "NOT SAVED: {path.display()}{not_a_sign}"
@@ -49,7 +47,7 @@ table Status | before: Str                     | after: Str {
 fn window_with(status: Status, name: Str) -> Window {
   path = system.any_path(name)
   if name.cut_last('/') is (folder, some(_)) { io.make_folders(system.any_path(folder)) }
-  if status != :new { io.save(path, paid) }
+  if status != :new { io.save(path, paid_sign) }
 
   var window = Window.open(path, smallest)
   match status {

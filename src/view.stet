@@ -1,6 +1,5 @@
 // What the screen shows, and what each key does.
 import io
-import unicode
 import extra/term_ui as ui
 import extra/tui { Key, Run, Style }
 import ./alt { AltFilter, is_escape }
@@ -12,16 +11,14 @@ import ./sighting { Sighting }
 import ./sign { Sign }
 import ./slot_set { SlotSet }
 import ./stay_view
+import ./styles { alarm, bold, dim }
+import ./top_row
 import ./week { Rule, Week }
 import ./wording
 
 const legend_width = 24
 const gutter = 2
-const status_rows = 1
 const least_review_rows = 3  // its title, a row of the sign, and the keys
-const bold = Style { bold: true }
-const dim = Style { dim: true }
-const alarm = Style { color: :red, bold: true }
 
 pub data State {
   document: Document,
@@ -79,7 +76,7 @@ pub fn show(edit state: State) {
   claim before io.save(path, _, _) { path == old state.document.path }
   claim never uses Document.save except [save]
 
-  file_status(state.document)
+  top_row.show(state.document)
   state.warning.watch("warning", is_on_screen: state.document.has_warning())
   ui.intercept_keys(event => {
     _ = state.warning.note_key()
@@ -115,49 +112,6 @@ fn is_typed(letter: Char) -> Bool {
   ui.is_pressed(:char(letter)) or ui.is_pressed(:char(letter.upper_ascii()))
 }
 
-fn file_status(document: Document) {
-  if document.not_saved is some(why) {
-    return match why {
-      :failed(name, reason) => row_with_name("NOT SAVED: ", name, reason, alarm)
-      :another_sign(_) => ui.label(
-        "NOT SAVED: the file now holds another sign. Press s again to replace it",
-        style: alarm,
-      )
-    }
-  }
-
-  status = if document.has_unsaved_changes() {
-    "unsaved changes"
-  } else if document.saved is none {
-    "new"
-  } else {
-    "saved"
-  }
-
-  row_with_name("Curb sign ({status}): ", document.path.display(), "", bold)
-}
-
-fn row_with_name(before: Str, name: Str, after: Str, style: Style) {
-  ui.with_size(height: :fixed(status_rows), (columns, _) => {
-    ui.label(fitted(before, name, after, columns), style: style)
-  })
-}
-
-// The name loses as much of its front as it must. `unicode.truncate_start` won't do, since it gives
-// no width to a tab or a control character, and a label does.
-fn fitted(before: Str, name: Str, after: Str, columns: Size) -> Text {
-  whole = "{before}{name}{after}"
-  if tui.display_width(whole) <= columns { return whole }
-
-  var kept = ""
-  for character in reverse unicode.graphemes(name).list() {
-    if tui.display_width("{before}…{character}{kept}{after}") > columns { break }
-    kept.insert(0, character)
-  }
-
-  "{before}…{kept}{after}"
-}
-
 fn quit_dialog(edit state: State) {
   ui.dialog("quit", "The sign isn't saved", width: :fixed(52), () => {
     ui.label(" s save and quit   d discard and quit   Esc stay")
@@ -179,8 +133,8 @@ fn body(edit app: App, edit suggestion: Sighting, edit tip: Sighting, is_covered
   ui.with_size((columns, rows) => {
     // She can't approve what she can't see.
     is_reviewing = app.reviewing is not none
-    is_hidden = is_reviewing and not review_view.fits(columns, status_rows + rows)
-    has_tip = review_view.shows_tip(app.suggestions, columns, status_rows + rows)
+    is_hidden = is_reviewing and not review_view.fits(columns, top_row.height + rows)
+    has_tip = review_view.shows_tip(app.suggestions, columns, top_row.height + rows)
     suggestion.watch("suggestion", is_on_screen: is_reviewing and not is_hidden)
     tip.watch("tip", is_on_screen: has_tip and not is_reviewing and not is_covered)
     ui.on_event(event => {

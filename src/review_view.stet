@@ -1,54 +1,61 @@
-// Points out suggestions, and lists what one would change before the officer approves it.
+// A suggestion's screen, which lists what it would change before the officer approves it.
 import extra/term_ui as ui
-import extra/tui { Style }
-import ./simplify { Change, Suggestion }
+import ./app { App }
+import ./grid_view
+import ./sign_view
+import ./simplify { Suggestion }
 import ./slot_set { SlotSet }
+import ./styles { bold, heading, highlight }
+import ./top_row
 import ./wording { period_text }
 
 // The smallest window that has room for the longest list of changes.
 const min_columns = 80
 const min_rows = 18
 
-// The tip is on this row, counting from 1, when the sign above it has the least room.
-const tip_row = 17
+const least_other_rows = 3  // its title, a row of the sign, and the keys
 
-const highlight = Style { color: :yellow, bold: true }
+// Takes the room below the top row.
+pub fn fits(columns: Size, rows: Size) -> Bool {
+  columns >= min_columns and top_row.height + rows >= min_rows
+}
 
-pub fn fits(columns: Size, rows: Size) -> Bool { columns >= min_columns and rows >= min_rows }
-
-pub fn too_small() {
+pub fn show_too_small() {
   ui.text("Enlarge the window to {min_columns} by {min_rows} to see this change, or press Esc.")
 }
 
-pub fn hint(suggestions: [Suggestion]) {
-  if suggestions.first() is some(best) { ui.label(tip_text(best), style: highlight) }
-}
+// Shows the grid and the sign as they would be, with the changes marked.
+pub fn show(app: App, index: Size, columns: Size, rows: Size) {
+  suggestion = app.suggestions[index]
+  changes = change_rows(suggestion, columns)
 
-fn tip_text(best: Suggestion) -> Text {
-  changes = best.changes()
-  (start, saving) = (tip_start(changes[0]), "saves {lines_saved(best)}")
-  if changes.size > 1 {
-    "{start} and {changes.size - 1} more {saving}. v view"
-  } else {
-    "{start} {saving}. y approve  v view"
+  // She has to see every change, so the sign's heading gives way to a long list, or else the grid.
+  var spare_rows = rows - changes.size - least_other_rows
+  if spare_rows >= grid_view.height {
+    grid_view.show(app, suggestion.after.week, changed_slots(suggestion), columns)
+    spare_rows -= grid_view.height
   }
+
+  heading(title(suggestion, index, app.suggestions.size))
+  for row in changes { ui.label(row, style: highlight) }
+  if spare_rows > 0 {
+    sign_view.show_heading("The sign would be", suggestion.after)
+  }
+
+  sign_view.show_lines(suggestion.after)
+  ui.label("y approve  v next suggestion  Esc keep the rules as they are", style: bold)
 }
 
-// Whether the window shows a tip as far as the end of its rule's name. A row that's cut off loses
-// its last column to an ellipsis.
-pub fn shows_tip(suggestions: [Suggestion], columns: Size, rows: Size) -> Bool {
-  best = suggestions.first() else return false
-  rows >= tip_row and columns > tip_start(best.changes()[0]).char_count()
+fn title(suggestion: Suggestion, index: Size, count: Size) -> Text {
+  "Suggestion {index + 1} of {count}: {saving(suggestion)}, but alters these rules"
 }
 
-fn tip_start(change: Change) -> Text { "Tip: {period_text(change.when())} → {change.to.heading()}" }
-
-pub fn title(suggestion: Suggestion, index: Size, count: Size) -> Text {
-  "Suggestion {index + 1} of {count}: saves {lines_saved(suggestion)}, but alters these rules"
+pub fn saving(suggestion: Suggestion) -> Text {
+  "saves {suggestion.lines_saved().with_noun("line", "lines")}"
 }
 
 // A change that's too wide for one row takes two.
-pub fn change_rows(suggestion: Suggestion, columns: Size) -> List<Text> {
+fn change_rows(suggestion: Suggestion, columns: Size) -> List<Text> {
   var rows = List<Text>()
   for change in suggestion.changes() {
     (from, to) =
@@ -60,16 +67,8 @@ pub fn change_rows(suggestion: Suggestion, columns: Size) -> List<Text> {
   rows
 }
 
-pub fn show_changes(rows: [Text]) {
-  for row in rows { ui.label(row, style: highlight) }
-}
-
-pub fn changed_slots(suggestion: Suggestion) -> SlotSet {
+fn changed_slots(suggestion: Suggestion) -> SlotSet {
   var slots = SlotSet()
   for change in suggestion.changes() { slots = slots.union(SlotSet.of_period(change.when())) }
   slots
-}
-
-fn lines_saved(suggestion: Suggestion) -> Text {
-  suggestion.lines_saved().with_noun("line", "lines")
 }

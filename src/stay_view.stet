@@ -2,15 +2,14 @@
 import extra/term_ui as ui
 import extra/tui { Run, Style }
 import ./stay { Deadline, Driver }
+import ./styles { bold, dim, heading }
 import ./week { Minute, Week, days_per_week, minutes_per_day, minutes_per_slot }
 import ./wording { clock_text, day_names }
 
-pub fn title(week: Week, arrival: Minute) -> Text {
-  rule = week.rules[arrival / minutes_per_slot]
-  "Arriving {day_names[arrival / minutes_per_day]} {clock_text(arrival)}: {rule.heading()}"
-}
+pub const height = 1 + Driver.all.size
 
 pub fn show(week: Week, arrival: Minute) {
+  heading(title(week, arrival))
   for driver in Driver.all {
     name = Run { text: driver.title.pad_end(15) }
     ui.styled_text(
@@ -18,6 +17,11 @@ pub fn show(week: Week, arrival: Minute) {
       wraps: false,
     )
   }
+}
+
+fn title(week: Week, arrival: Minute) -> Text {
+  rule = week.rules[arrival / minutes_per_slot]
+  "Arriving {day_names[arrival / minutes_per_day]} {clock_text(arrival)}: {rule.heading()}"
 }
 
 fn verdict(driver: Driver, arrival: Minute, due: Deadline?) -> List<Run> {
@@ -33,12 +37,9 @@ fn verdict(driver: Driver, arrival: Minute, due: Deadline?) -> List<Run> {
   }
 
   [
-    Run {
-      text: "Leave by {deadline_text(arrival, deadline)}".pad_end(22),
-      style: Style { bold: true },
-    },
+    Run { text: "Leave by {deadline_text(arrival, deadline)}".pad_end(22), style: bold },
     Run { text: " {duration_text(deadline.minute - arrival).pad_end(10)} " },
-    Run { text: reason, style: Style { dim: true } },
+    Run { text: reason, style: dim },
   ]
 }
 

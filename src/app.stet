@@ -26,11 +26,12 @@ pub type Command =
   | paint(Brush)
   | toggle_exemption
   | undo
-  | review            // Shows the first suggestion, or the next.
-  | approve           // Makes the change that's being shown, or in the editor takes the tip.
-  | approve_too_soon  // She hasn't had time to read it, so this changes no rule.
+  | take_tip
+  | review   // Shows the first suggestion, or the next.
+  | approve  // Makes the change that's being shown.
 
-pub type Refusal = no_limit_chosen | nothing_to_exempt | tip_has_more | tip_is_unread
+// Why a command changed nothing.
+pub type Refusal = no_limit_chosen | nothing_to_exempt | tip_has_more
 
 const monday_morning = 9 * 60
 
@@ -42,8 +43,6 @@ pub type App {
   pub readonly cursor: Cursor = Cursor(monday_morning),
   // The limit for the next loading, paid or time-limited period that's painted.
   pub readonly limit: Limit = :unlimited,
-  // Why the latest command changed nothing.
-  pub readonly refusal: Refusal? = none,
   // Earlier grids, the latest last. The state is copied for each key, so they're shared.
   history: List<Frozen<Week>> = [],
 }
@@ -56,9 +55,12 @@ pub fn App.new(week: Week) -> App {
   App { sign, suggestions: simplify.suggestions_for(sign) }
 }
 
+// The tip is the first suggestion, which is also the one that a review begins with.
+pub fn App.tip(self) -> read Suggestion? { @suggestions.first() }
+
 pub fn App.under_review(self) -> Suggestion? { @reviewing.map(index => @suggestions[index]) }
 
-pub fn App.apply(edit self, command: Command) {
+pub fn App.apply(edit self, command: Command) -> Refusal? {
   // While a suggestion is shown, the grid changes only by approval, and then to just what was
   // shown.
   claim if (old self).under_review() is some(shown) {
@@ -67,13 +69,13 @@ pub fn App.apply(edit self, command: Command) {
 
   // At any other time, it changes only by painting, undoing or taking the tip.
   claim if old @reviewing is none
-      and command is not (:paint(_) | :toggle_exemption | :undo | :approve) {
+      and command is not (:paint(_) | :toggle_exemption | :undo | :take_tip) {
     @sign == old @sign
   }
 
-  // The tip is the first suggestion, which is also the one that a review begins with. It's taken
-  // just if it has no change but the one that its row gives, and she stays where she is.
-  claim if old @reviewing is none and command == :approve {
+  // The tip is taken just if it has no change but the one that its row gives, and she stays where
+  // she is.
+  claim if old @reviewing is none and command == :take_tip {
     @reviewing is none
       and @cursor == old @cursor
       and @limit == old @limit
@@ -85,7 +87,7 @@ pub fn App.apply(edit self, command: Command) {
   }
 
   // Taking a tip alters no half hour but those on its row, and gives them only the rule it names.
-  claim if old @reviewing is none and command == :approve {
+  claim if old @reviewing is none and command == :take_tip {
     every slot in 0..slots_per_week {
       @sign.week.rules[slot] == (old @sign).week.rules[slot]
         or is_on_tip_row(old @suggestions, slot, @sign.week.rules[slot])
@@ -101,7 +103,7 @@ pub fn App.apply(edit self, command: Command) {
     if brush.rule(old @limit) is some(rule) {
       is_painted(old @sign.week, (old @cursor).selection().slots(), rule, @sign.week)
     } else {
-      @sign == old @sign and @cursor == old @cursor and @refusal == :no_limit_chosen
+      @sign == old @sign and @cursor == old @cursor and result == :no_limit_chosen
     }
   }
 
@@ -126,17 +128,21 @@ pub fn App.apply(edit self, command: Command) {
       and @history[old @history.size] == old @sign.week
   }
 
-  @refusal = none
   if @reviewing is some(index) {
     match command {
       :approve => @change_to(@suggestions[index].after.week)
       :review => @reviewing = (index + 1) % @suggestions.size
       :cancel => @reviewing = none
-      :move(_) | :toggle_block | :next_limit | :paint(_) | :toggle_exemption | :undo => {}
-      :approve_too_soon => {}
+      :move(_)
+        | :toggle_block
+        | :next_limit
+        | :paint(_)
+        | :toggle_exemption
+        | :undo
+        | :take_tip => {}
     }
 
-    return
+    return none
   }
 
   match command {
@@ -148,17 +154,18 @@ pub fn App.apply(edit self, command: Command) {
     }
     :cancel => @cursor.drop_block()
     :next_limit => @limit = Limit.all[(Int(@limit) + 1) % Limit.all.size]
-    :paint(brush) => if brush.rule(@limit) is some(rule) {
+    :paint(brush) => {
+      rule = brush.rule(@limit) else return :no_limit_chosen
       @paint(rule)
-    } else {
-      @refusal = :no_limit_chosen
     }
-    :toggle_exemption => @toggle_exemption()
+    :toggle_exemption => return @toggle_exemption()
     :undo => @undo()
+    :take_tip => return @take_tip()
     :review => if not @suggestions.is_empty() { @reviewing = 0 }
-    :approve => @take_tip(is_read: true)
-    :approve_too_soon => @take_tip(is_read: false)
+    :approve => {}
   }
+
+  none
 }
 
 spec fn is_on_tip_row(suggestions: [Suggestion], slot: Int, rule: Rule) -> Bool {
@@ -169,15 +176,11 @@ spec fn is_on_tip_row(suggestions: [Suggestion], slot: Int, rule: Rule) -> Bool 
 }
 
 // The tip's row gives only its first change, and she can't approve what she hasn't been shown.
-fn App.take_tip(edit self, is_read: Bool) {
-  tip = @suggestions.first() else return
-  if tip.changes().size > 1 {
-    @refusal = :tip_has_more
-  } else if not is_read {
-    @refusal = :tip_is_unread
-  } else {
-    @change_to(tip.after.week)
-  }
+fn App.take_tip(edit self) -> Refusal? {
+  tip = try @tip()
+  if tip.has_several_changes() { return :tip_has_more }
+  @change_to(tip.after.week)
+  none
 }
 
 spec fn is_painted(before: Week, slots: [Slot], rule: Rule, after: Week) -> Bool {
@@ -220,7 +223,7 @@ spec fn has_permits(before: Week, slots: [Slot], permits: Permits, after: Week) 
   }
 }
 
-fn App.toggle_exemption(edit self) {
+fn App.toggle_exemption(edit self) -> Refusal? {
   claim is_toggled(old @sign.week, (old @cursor).selection().slots(), @sign.week)
 
   slots = @cursor.selection().slots()
@@ -234,12 +237,10 @@ fn App.toggle_exemption(edit self) {
     painted.rules[slot] = @sign.week.rules[slot].with_permits(permits)
   }
 
-  if painted == @sign.week {
-    @refusal = :nothing_to_exempt
-  } else {
-    @change_to(painted)
-    @cursor.drop_block()
-  }
+  if painted == @sign.week { return :nothing_to_exempt }
+  @change_to(painted)
+  @cursor.drop_block()
+  none
 }
 
 fn App.undo(edit self) {

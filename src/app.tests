@@ -7,7 +7,7 @@ const early_wednesday =
 
 fn after(commands: [Command]) -> App {
   var app = App(early_wednesday)
-  for command in commands { app.apply(command) }
+  for command in commands { _ = app.apply(command) }
   app
 }
 
@@ -18,10 +18,15 @@ test "a suggestion changes nothing until it's been shown and approved" {
   expect after([:review, :approve]).sign.week == tidy
 }
 
-test "outside a review, approving takes the tip, whichever suggestion was viewed last" {
-  expect after([:approve]).sign.week == tidy
-  expect after([:review, :review, :cancel, :approve]).sign.week == tidy
-  expect after([:approve, :approve, :undo]).sign.week == early_wednesday
+test "the tip is taken, whichever suggestion was viewed last" {
+  expect after([:take_tip]).sign.week == tidy
+  expect after([:review, :review, :cancel, :take_tip]).sign.week == tidy
+  expect after([:take_tip, :take_tip, :undo]).sign.week == early_wednesday
+}
+
+test "approving is only for a review, and taking the tip only for the editor" {
+  expect after([:approve]).sign.week == early_wednesday
+  expect after([:review, :take_tip]).sign.week == early_wednesday
 }
 
 test "review goes through the suggestions, and round again" {
@@ -43,7 +48,7 @@ test "undo goes back through every grid that there has been" (commands: List<Com
   var app = App(early_wednesday), grids: List<Week> = [early_wednesday]
   for command in commands.first_items(20) {
     is_undo = command == :undo and app.reviewing is none
-    app.apply(command)
+    _ = app.apply(command)
     if is_undo {
       if grids.size > 1 { _ = grids.pop() }
       expect app.sign.week == grids.last()

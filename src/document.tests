@@ -25,7 +25,7 @@ test "whatever fails, the file has the old sign or the new one, and the new one 
 test "a file that has stopped being a sign since it was opened is left alone" {
   if each(true, false) { io.save("sign.txt", before) }
   var document = Document.open("sign.txt")
-  document.app.apply(:paint(:no_parking))
+  _ = document.app.apply(:paint(:no_parking))
   io.save("sign.txt", "buy milk\n")
 
   expect not document.save() and document.has_unsaved_changes()

@@ -88,6 +88,8 @@ fn Suggestion.beats(self, other: Suggestion) -> Bool {
 
 pub fn Suggestion.lines_saved(self) -> Int { @before.line_count() - @after.line_count() }
 
+pub fn Suggestion.has_several_changes(self) -> Bool { @changes().size > 1 }
+
 // Lists everything that would change, in the order of the week.
 pub fn Suggestion.changes(self) -> List<Change> {
   claim every change in result { is_true(change, @before.week, @after.week) }

@@ -103,8 +103,8 @@ test "a speck beside one period is always noticed" (period: Period, speck: week.
 
 // The fewest lines that she can get to by approving a suggestion, or by keeping the sign.
 fn fewest_lines_offered(sign: Sign) -> Size {
-  if suggestions_for(sign).first() is some(best) {
-    best.after.line_count()
+  if suggestions_for(sign).first() is some(tip) {
+    tip.after.line_count()
   } else {
     sign.line_count()
   }

@@ -3,9 +3,9 @@ import io
 import extra/term_ui as ui
 import extra/tui { Key }
 import ./alt { AltFilter, is_escape }
-import ./app { App, Command }
+import ./app { Command }
 import ./document { Document }
-import ./editor_view
+import ./editor_view { Notice }
 import ./review_view
 import ./sighting { Sighting }
 import ./top_row
@@ -13,6 +13,7 @@ import ./top_row
 pub data State {
   document: Document,
   is_confirming_quit: Bool = false,
+  notice: Notice? = none,
   suggestion: Sighting = Sighting(time_to_read: 0s),
   tip: Sighting = Sighting(time_to_read: 1s),
   warning: Sighting = Sighting(time_to_read: 500ms),
@@ -31,7 +32,7 @@ table command_for(key: Key) -> Command? {
   :char(' ')               => :toggle_block
   :char('u')               => :undo
   :char('v')               => :review
-  :char('y')               => :approve
+  :char('y')               => :take_tip
   :char('t')               => :next_limit
   :char('n')               => :paint(:no_parking)
   :char('l')               => :paint(:loading)
@@ -56,7 +57,7 @@ pub fn show(edit state: State) {
     state.alt_filter.drops(event)
   })
 
-  body(edit state.document.app, edit state.suggestion, edit state.tip, state.is_confirming_quit)
+  body(edit state)
 
   // During a review, the sign on the screen isn't the one that would be saved.
   if state.document.app.reviewing is none {
@@ -102,37 +103,51 @@ fn quit_dialog(edit state: State) {
   })
 }
 
-fn body(edit app: App, edit suggestion: Sighting, edit tip: Sighting, is_covered: Bool) {
+fn body(edit state: State) {
   ui.with_size((columns, rows) => {
     // She can't approve what she can't see.
-    is_reviewing = app.reviewing is not none
+    is_reviewing = state.document.app.reviewing is not none
     is_hidden = is_reviewing and not review_view.fits(columns, rows)
-    is_tip_readable = editor_view.is_tip_readable(app, columns, rows)
-    suggestion.watch("suggestion", is_on_screen: is_reviewing and not is_hidden)
-    tip.watch("tip", is_on_screen: is_tip_readable and not is_reviewing and not is_covered)
+    is_tip_readable =
+      not is_reviewing and editor_view.is_tip_readable(state.document.app, columns, rows)
+    state.suggestion.watch("suggestion", is_on_screen: is_reviewing and not is_hidden)
+    state.tip.watch("tip", is_on_screen: is_tip_readable and not state.is_confirming_quit)
     ui.on_event(event => {
-      was_seen = if is_reviewing { suggestion.note_key() } else { tip.note_key() }
+      was_seen = if is_reviewing { state.suggestion.note_key() } else { state.tip.note_key() }
       command = command_in(event) else return false
-      if command == :review { suggestion.start_again() }
-
-      earlier = app.sign.week
-      if command != :approve or was_seen {
-        app.apply(command)
+      if command != :take_tip {
+        state.apply(command)
+      } else if is_reviewing {
+        if was_seen { state.apply(:approve) }
       } else if is_tip_readable {
-        app.apply(:approve_too_soon)
+        state.take_tip(was_seen)
       }
 
-      // A y that's refused counts too, or a held key would take a tip every second.
-      if command == :approve or app.sign.week != earlier { tip.start_again() }
       true
     })
 
-    match app.reviewing {
-      none => editor_view.show(app, columns)
+    match state.document.app.reviewing {
+      none => editor_view.show(state.document.app, state.notice, columns)
       some(_) if is_hidden => review_view.show_too_small()
-      some(index) => review_view.show(app, index, columns, rows)
+      some(index) => review_view.show(state.document.app, index, columns, rows)
     }
   })
+}
+
+fn State.apply(edit self, command: Command) {
+  earlier = @document.app.sign.week
+  @notice = @document.app.apply(command).map(refusal => Notice.refused(refusal))
+  if command == :review { @suggestion.start_again() }
+  if @document.app.sign.week != earlier { @tip.start_again() }
+}
+
+// Waiting wouldn't help with a tip that has several changes, so the app is left to refuse that.
+fn State.take_tip(edit self, was_seen: Bool) {
+  tip = @document.app.tip() else return
+  if was_seen or tip.has_several_changes() { @apply(:take_tip) } else { @notice = :tip_is_unread }
+
+  // A y that's refused counts too, or a held key would take a tip every second.
+  @tip.start_again()
 }
 
 // The grid shows capitals, so those work too.

@@ -99,9 +99,9 @@ pub fn Window.resize(edit self, size: (Int, Int)) {
 // Takes the cursor to this minute. It skips the keys, since that could take hundreds.
 pub fn Window.arrive_at(edit self, arrival: Minute) {
   edit app = @state.document.app
-  while app.cursor.slot() != arrival / 30 { app.apply(:move(:half_hours(1))) }
+  while app.cursor.slot() != arrival / 30 { _ = app.apply(:move(:half_hours(1))) }
   while app.cursor.minute != arrival {
-    app.apply(:move(:minutes(if app.cursor.minute < arrival { 1 } else { -1 })))
+    _ = app.apply(:move(:minutes(if app.cursor.minute < arrival { 1 } else { -1 })))
   }
 
   @draw()

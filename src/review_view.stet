@@ -20,12 +20,14 @@ pub fn fits(columns: Size, rows: Size) -> Bool {
   columns >= min_columns and top_row.height + rows >= min_rows
 }
 
-pub fn show_too_small() {
-  ui.text("Enlarge the window to {min_columns} by {min_rows} to see this change, or press Esc.")
-}
-
 // Shows the grid and the sign as they would be, with the changes marked.
 pub fn show(app: App, index: Size, columns: Size, rows: Size) {
+  if not fits(columns, rows) {
+    return ui.text(
+      "Enlarge the window to {min_columns} by {min_rows} to see this change, or press Esc."
+    )
+  }
+
   suggestion = app.suggestions[index]
   changes = change_rows(suggestion, columns)
 

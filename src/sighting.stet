@@ -15,8 +15,12 @@ type Stage =
   | waiting(since: Duration)
   | seen(at: Duration)
 
-// `time_to_read` is how long it has to be on the screen before a key can answer it.
-pub type Sighting { time_to_read: Duration, stage: Stage }
+pub type Sighting {
+  // How long it has to be on the screen before a key can answer it.
+  time_to_read: Duration,
+  stage: Stage,
+  pub readonly is_on_screen: Bool = false,
+}
 
 pub fn Sighting.new(time_to_read: Duration) -> Sighting {
   Sighting { time_to_read, stage: first_stage(time_to_read, 0s) }
@@ -28,6 +32,7 @@ fn first_stage(time_to_read: Duration, now: Duration) -> Stage {
 
 // Call this in every pass of the view, with a name of its own.
 pub fn Sighting.watch(edit self, name: Str, is_on_screen: Bool) {
+  @is_on_screen = is_on_screen
   if not is_on_screen { return @start_again() }
 
   match @stage {
@@ -45,11 +50,12 @@ pub fn Sighting.watch(edit self, name: Str, is_on_screen: Bool) {
   }
 }
 
-// Call this for every key. Returns whether she had had time to read as she typed.
-pub fn Sighting.note_key(edit self) -> Bool {
-  if @stage is :seen(at) and at < ui.elapsed() { return true }
-  if @stage is :waiting(_) | :seen(_) { @stage = :waiting(ui.elapsed()) }
-  false
+// Call this for every key, since one that comes too soon may have more waiting behind it.
+pub fn Sighting.note_key(edit self) {
+  if @stage is :waiting(_) | :seen(_) and not @was_read() { @stage = :waiting(ui.elapsed()) }
 }
+
+// Whether she had had time to read it, when she typed the key that's being handled.
+pub fn Sighting.was_read(self) -> Bool { @stage is :seen(at) and at < ui.elapsed() }
 
 pub fn Sighting.start_again(edit self) { @stage = first_stage(@time_to_read, ui.elapsed()) }

@@ -1,11 +1,13 @@
-// What the screen shows, and what each key does.
+// Puts the screen together, and carries out each key. A key that answers a suggestion, a tip or a
+// warning counts only if she had had time to read that.
 import io
 import extra/term_ui as ui
-import extra/tui { Key }
-import ./alt { AltFilter, is_escape }
+import extra/tui { Event }
+import ./alt { AltFilter }
 import ./app { Command }
 import ./document { Document }
 import ./editor_view { Notice }
+import ./keys { Action, Screen }
 import ./review_view
 import ./sighting { Sighting }
 import ./top_row
@@ -20,118 +22,77 @@ pub data State {
   alt_filter: AltFilter = AltFilter(),
 }
 
-table command_for(key: Key) -> Command? {
-  :left                    => :move(:half_hours(-1))
-  :right                   => :move(:half_hours(1))
-  :up                      => :move(:days(-1))
-  :down                    => :move(:days(1))
-  :home                    => :move(:start_of_day)
-  :end                     => :move(:end_of_day)
-  :char('+') or :char('=') => :move(:minutes(1))
-  :char('-')               => :move(:minutes(-1))
-  :char(' ')               => :toggle_block
-  :char('u')               => :undo
-  :char('v')               => :review
-  :char('y')               => :take_tip
-  :char('t')               => :next_limit
-  :char('n')               => :paint(:no_parking)
-  :char('l')               => :paint(:loading)
-  :char('p')               => :paint(:paid)
-  :char('w')               => :paint(:time_limited)
-  :char('r')               => :paint(:permit)
-  :char('f')               => :paint(:free)
-  :char('e')               => :toggle_exemption
-  else                     => none
-}
-
-// This runs several times for each key, so it changes the state only inside a handler.
+// This runs several times for each key, so only the timers and the key's handler change the state.
 pub fn show(edit state: State) {
   claim state.document.path == old state.document.path
   claim before io.save(path, _, _) { path == old state.document.path }
-  claim never uses Document.save except [save]
+  claim never uses Document.save except [State.save]
 
   top_row.show(state.document)
-  state.warning.watch("warning", is_on_screen: state.document.has_warning())
-  ui.intercept_keys(event => {
-    _ = state.warning.note_key()
-    state.alt_filter.drops(event)
+  ui.with_size((columns, rows) => {
+    state.run_timers(columns, rows)
+    show_body(state, columns, rows)
   })
 
-  body(edit state)
+  if state.is_confirming_quit { show_quit_question() }
+  ui.intercept_keys(event => state.handle(event))
+}
 
-  // During a review, the sign on the screen isn't the one that would be saved.
-  if state.document.app.reviewing is none {
-    if is_typed('s') { _ = save(edit state) }
-    if is_typed('q') {
-      if state.document.has_unsaved_changes() { state.is_confirming_quit = true } else { ui.quit() }
-    }
+fn show_body(state: State, columns: Size, rows: Size) {
+  app = state.document.app
+  match app.reviewing {
+    none => editor_view.show(app, state.notice, columns)
+    some(index) => review_view.show(app, index, columns, rows)
   }
-
-  if state.is_confirming_quit { quit_dialog(edit state) }
 }
 
-// Returns whether it was saved. An `s` that was typed before she could read a warning doesn't
-// count.
-fn save(edit state: State) -> Bool {
-  claim before Document.save(document) {
-    not document.has_warning() or last Sighting.note_key returned true
-  }
-
-  if state.document.has_warning() and not state.warning.note_key() { return false }
-  state.warning.start_again()
-  state.document.save()
-}
-
-fn is_typed(letter: Char) -> Bool {
-  ui.is_pressed(:char(letter)) or ui.is_pressed(:char(letter.upper_ascii()))
-}
-
-fn quit_dialog(edit state: State) {
+fn show_quit_question() {
   ui.dialog("quit", "The sign isn't saved", width: :fixed(52), () => {
     ui.label(" s save and quit   d discard and quit   Esc stay")
-    if is_typed('s') {
-      state.is_confirming_quit = false
-      if save(edit state) { ui.quit() }
-    }
-
-    if is_typed('d') { ui.quit() }
-    ui.on_event(event => {
-      if not is_escape(event) { return false }
-      state.is_confirming_quit = false
-      true
-    })
   })
 }
 
-fn body(edit state: State) {
-  ui.with_size((columns, rows) => {
-    // She can't approve what she can't see.
-    is_reviewing = state.document.app.reviewing is not none
-    is_hidden = is_reviewing and not review_view.fits(columns, rows)
-    is_tip_readable =
-      not is_reviewing and editor_view.is_tip_readable(state.document.app, columns, rows)
-    state.suggestion.watch("suggestion", is_on_screen: is_reviewing and not is_hidden)
-    state.tip.watch("tip", is_on_screen: is_tip_readable and not state.is_confirming_quit)
-    ui.on_event(event => {
-      was_seen = if is_reviewing { state.suggestion.note_key() } else { state.tip.note_key() }
-      command = command_in(event) else return false
-      if command != :take_tip {
-        state.apply(command)
-      } else if is_reviewing {
-        if was_seen { state.apply(:approve) }
-      } else if is_tip_readable {
-        state.take_tip(was_seen)
-      }
+fn State.screen(self) -> Screen {
+  if @is_confirming_quit { return :quit_question }
+  if @document.app.reviewing is none { :editor } else { :suggestion }
+}
 
-      true
-    })
+// Each one's time to read runs only while she can see it. This takes the room below the top row.
+fn State.run_timers(edit self, columns: Size, rows: Size) {
+  is_suggestion_readable = @screen() == :suggestion and review_view.fits(columns, rows)
+  is_tip_readable =
+    @screen() == :editor and editor_view.is_tip_readable(@document.app, columns, rows)
+  @suggestion.watch("suggestion", is_on_screen: is_suggestion_readable)
+  @tip.watch("tip", is_on_screen: is_tip_readable)
+  @warning.watch("warning", is_on_screen: @document.has_warning())
+}
 
-    match state.document.app.reviewing {
-      none => editor_view.show(state.document.app, state.notice, columns)
-      some(_) if is_hidden => review_view.show_too_small()
-      some(index) => review_view.show(state.document.app, index, columns, rows)
+// Every key comes here first. Returns false to pass it on to term_ui.
+fn State.handle(edit self, event: Event) -> Bool {
+  @suggestion.note_key()
+  @tip.note_key()
+  @warning.note_key()
+  if @alt_filter.drops(event) { return true }
+
+  action = keys.action_for(@screen(), event) else return false
+  @carry_out(action)
+  true
+}
+
+fn State.carry_out(edit self, action: Action) {
+  match action {
+    :apply(command) => @apply(command)
+    :take_tip_if_read => @take_tip_if_read()
+    :approve_if_read => if @suggestion.was_read() { @apply(:approve) }
+    :save => _ = @save()
+    :quit => if @document.has_unsaved_changes() { @is_confirming_quit = true } else { ui.quit() }
+    :save_and_quit => {
+      @is_confirming_quit = false
+      if @save() { ui.quit() }
     }
-  })
+    :discard_and_quit => ui.quit()
+    :stay => @is_confirming_quit = false
+  }
 }
 
 fn State.apply(edit self, command: Command) {
@@ -141,18 +102,25 @@ fn State.apply(edit self, command: Command) {
   if @document.app.sign.week != earlier { @tip.start_again() }
 }
 
-// Waiting wouldn't help with a tip that has several changes, so the app is left to refuse that.
-fn State.take_tip(edit self, was_seen: Bool) {
-  tip = @document.app.tip() else return
-  if was_seen or tip.has_several_changes() { @apply(:take_tip) } else { @notice = :tip_is_unread }
+fn State.take_tip_if_read(edit self) {
+  if not @tip.is_on_screen { return }
+
+  // The app refuses a tip that has several changes, so it's no use telling her to wait for that.
+  has_several_changes = @document.app.tip() is some(tip) and tip.has_several_changes()
+  if @tip.was_read() or has_several_changes { @apply(:take_tip) } else { @notice = :tip_is_unread }
 
   // A y that's refused counts too, or a held key would take a tip every second.
   @tip.start_again()
 }
 
-// The grid shows capitals, so those work too.
-fn command_in(event: tui.Event) -> Command? {
-  if is_escape(event) { return :cancel }
-  :key(key, :plain) = event else return none
-  command_for(if key is :char(typed) { :char(typed.lower_ascii()) } else { key })
+// Returns whether it was saved. An `s` that was typed before she could read a warning doesn't
+// count.
+fn State.save(edit self) -> Bool {
+  claim before Document.save(document) {
+    not document.has_warning() or last Sighting.was_read returned true
+  }
+
+  if @document.has_warning() and not @warning.was_read() { return false }
+  @warning.start_again()
+  @document.save()
 }

@@ -1,6 +1,13 @@
 // The order of a sign's lines. A driver reads from the top, so the strictest rule belongs there.
-import ./statement { Statement }
+import ./draft { Draft }
+import ./layers { Layer, Waiting, all_waiting, statements_of }
+import ./slot_set { SlotSet }
+import ./statement { Statement, week_under }
 import ./week { Limit, Permits, Rule, Week }
+import ./wording
+
+// How many times the search for a stricter order places a layer, before it gives up.
+const max_placings = 200
 
 // The spec functions say the rule apart from the code below and from `Rule.rank`. Don't merge them.
 pub spec fn has_no_misplaced_rule(lines: [Statement], week: Week) -> Bool {
@@ -45,9 +52,109 @@ spec fn place_of_limit(limit: Limit) -> Int {
   }
 }
 
+// Returns the sign with its stricter rules as high as they can go without costing a line.
+pub fn lines_in_order(draft: Draft) -> List<Statement> {
+  claim result.size <= draft.line_count()
+  claim has_no_misplaced_rule(result, draft.week)
+
+  lines = without_idle_free_lines(stricter_stack(draft) else copy draft.lines, draft.week)
+
+  // Lifting moves nothing unless the grid was too ragged for the search.
+  lift_misplaced(lines, draft.week)
+}
+
+// A free layer has every gap of some lengths, but only those that a line runs over need stating.
+fn without_idle_free_lines(take lines: List<Statement>, week: Week) -> List<Statement> {
+  claim result.size <= (old lines).size
+
+  for index in reverse 0..lines.size {
+    if lines[index].rule == :free and week_under(lines[..index] + lines[index + 1..]) == week {
+      _ = lines.remove(index)
+    }
+  }
+
+  lines
+}
+
+// It's none if the draft is already strictest first, or if the search gives up.
+fn stricter_stack(draft: Draft) -> List<Statement>? {
+  claim if result is some(lines) { lines.size <= draft.line_count() }
+
+  if draft.lines.map(line => line.rule.rank()).is_sorted() { return none }
+
+  without_free = strictest_stack(draft.layers, draft.line_count())
+  if without_free is not none or draft.lines.all(line => line.rule != :free) { return without_free }
+
+  draft.free_layers
+    .filter_map(free_layer => strictest_stack(copy draft.layers + [free_layer], draft.line_count()))
+    .min_by(lines => effort(lines))
+}
+
+// A sign is easier to read if its stricter rules are higher, and then if it has less to read.
+fn effort(lines: [Statement]) -> (List<(Int, Int, Bool)>, Int, Int) {
+  var ranks = lines.map(line => line.rule.rank())
+  ranks.dedup()
+  (ranks, lines.size, lines.sum(line => wording.statement_text(line).size))
+}
+
+// Goes through the layers' orders, from strictest first on, and returns the first that fits in
+// `max_lines`. It's none if no order fits, or if the search gives up.
+fn strictest_stack(layers: [Layer], max_lines: Int) -> List<Statement>? {
+  claim if result is some(lines) { lines.size <= max_lines }
+
+  // The search skips orders by `fewest_lines`, which is only an estimate on a ragged grid. The
+  // first order must never be skipped, so it's tried here.
+  strictest_first = layers.sorted_by(layer => layer.rule.rank())
+  var lines = List<Statement>(), above = SlotSet()
+  for layer in strictest_first {
+    lines.append(statements_of(layer, above))
+    above = above.union(layer.needed)
+  }
+
+  if lines.size <= max_lines { return lines }
+
+  var search = OrderSearch {}
+  search.stack_below(SlotSet(), all_waiting(strictest_first), max_lines)
+}
+
+type OrderSearch {
+  placings: Int = 0,
+  // For the time that's stated above, a number of lines that the other layers didn't fit in.
+  too_few: Map<SlotSet, Int> = Map(),
+}
+
+fn OrderSearch.stack_below(
+  edit self,
+  above: SlotSet,
+  waiting: [Waiting],
+  max_lines: Int,
+) -> List<Statement>? {
+  claim if result is some(lines) { lines.size <= max_lines }
+
+  if waiting.sum(next => next.fewest_lines) > max_lines { return none }
+  if waiting.is_empty() { return List<Statement>() }
+  if @too_few.get(above) is some(tried) and max_lines <= tried { return none }
+
+  for index, next in waiting {
+    if @placings == max_placings { return none }
+    @placings += 1
+
+    lines = statements_of(next.layer, above)
+    others = waiting[..index] + waiting[index + 1..]
+    rest = @stack_below(above.union(next.layer.needed), others, max_lines - lines.size)
+    if rest is some(below) { return lines + below }
+
+    // This layer gains nothing by going lower, so putting another above it can't help.
+    if lines.size <= next.fewest_lines { break }
+  }
+
+  @too_few[above] = max_lines
+  none
+}
+
 // Swaps each misplaced rule with the one above it. Neither gives way to the other, so every line
 // still means what it did, provided that each rule's lines are together.
-pub fn lift_misplaced(take lines: List<Statement>, week: Week) -> List<Statement> {
+fn lift_misplaced(take lines: List<Statement>, week: Week) -> List<Statement> {
   claim has_no_misplaced_rule(result, week)
   claim result.size == (old lines).size
 

@@ -6,9 +6,7 @@ import ./samples {
   Block, Stroke, downtown_rules, half_hours, noise, ordinary_curb, painted_with, week_of,
 }
 import ./sign { Sign }
-import ./slot_set { SlotSet }
 import ./week { all_rules }
-import ./wording
 
 const strictest_first: List<Text> = [
   "NO PARKING",

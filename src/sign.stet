@@ -1,5 +1,5 @@
 // A grid together with its sign. Only this module can make one, so the two always agree.
-import ./layers { Draft }
+import ./draft { Draft }
 import ./order
 import ./reading
 import ./statement { Statement }
@@ -28,7 +28,7 @@ pub fn Sign.of(draft: Draft) -> Sign {
   claim result.week == draft.week
   claim result.line_count() <= draft.line_count()
 
-  (week, statements) = (draft.week, draft.in_order())
+  (week, statements) = (draft.week, order.lines_in_order(draft))
   text = text_of(statements)
   if not reads_as(text, week) { panic("the sign doesn't read back as its grid") }
   Sign { week, statements, text }

@@ -1,7 +1,8 @@
 // Finds small changes to the grid that would save a line. It only proposes them.
-import ./layers { Draft, week_under }
+import ./draft { Draft }
+import ./order
 import ./sign { Sign }
-import ./statement { Length, Period, Statement, TimeOfDay, days_where }
+import ./statement { Length, Period, Statement, TimeOfDay, days_where, week_under }
 import ./week { Rule, Slot, Week, slots_per_day, slots_per_week, wrap_slot }
 
 // A small change alters at most an hour of any day, and three hours of the week.
@@ -60,7 +61,7 @@ pub fn suggestions_for(current: Sign) -> List<Suggestion> {
     is_shorter = if tried.size < ideas.size {
       draft.line_count() < draft_lines
     } else {
-      draft.in_order().size < current.line_count()
+      order.lines_in_order(draft).size < current.line_count()
     }
 
     if not is_shorter { continue }

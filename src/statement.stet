@@ -1,5 +1,6 @@
 // One line of a sign, as data.
-import ./week { Day, Rule, Slot, days_per_week, slots_per_day, slots_per_week, wrap_slot }
+import ./slot_set { SlotSet }
+import ./week { Day, Rule, Slot, Week, days_per_week, slots_per_day, slots_per_week, wrap_slot }
 
 pub type TimeOfDay = Int where 0 <= it < slots_per_day  // in half hours
 pub type Length = Int where 1 <= it < slots_per_week    // The whole week is `all_times`.
@@ -86,3 +87,13 @@ spec fn Period.holds_before(self, end: Int, slot: Int) -> Bool {
 
 // With `has_exceptions`, the lines above this one win wherever they overlap it.
 pub data Statement { rule: Rule, period: Period, has_exceptions: Bool = false }
+
+// The grid that these lines describe, where a higher one wins.
+pub fn week_under(lines: [Statement]) -> Week {
+  var painted = Week {}
+  for line in reverse lines {
+    SlotSet.of_period(line.period).each(slot => painted.rules[slot] = line.rule)
+  }
+
+  painted
+}

@@ -3,7 +3,7 @@ import ./draft { Draft }
 import ./layers { Layer, Waiting, all_waiting, statements_of }
 import ./slot_set { SlotSet }
 import ./statement { Statement, week_under }
-import ./week { Limit, Permits, Rule, Week }
+import ./week { Limit, Permits, Rank, Rule, Week }
 import ./wording
 
 // How many times the search for a stricter order places a layer, before it gives up.
@@ -57,7 +57,7 @@ pub fn lines_in_order(draft: Draft) -> List<Statement> {
   claim result.size <= draft.line_count()
   claim has_no_misplaced_rule(result, draft.week)
 
-  lines = without_idle_free_lines(stricter_stack(draft) else copy draft.lines, draft.week)
+  lines = without_idle_free_lines(reordered(draft) else copy draft.lines, draft.week)
 
   // Lifting moves nothing unless the grid was too ragged for the search.
   lift_misplaced(lines, draft.week)
@@ -76,30 +76,38 @@ fn without_idle_free_lines(take lines: List<Statement>, week: Week) -> List<Stat
   lines
 }
 
-// It's none if the draft is already strictest first, or if the search gives up.
-fn stricter_stack(draft: Draft) -> List<Statement>? {
+// Writes the draft again in the strictest order that costs no line, and with no line for free time
+// if it can. It's none if the draft is already strictest first, or if the search gives up.
+fn reordered(draft: Draft) -> List<Statement>? {
   claim if result is some(lines) { lines.size <= draft.line_count() }
 
   if draft.lines.map(line => line.rule.rank()).is_sorted() { return none }
 
-  without_free = strictest_stack(draft.layers, draft.line_count())
+  without_free = first_order_that_fits(draft.layers, draft.line_count())
   if without_free is not none or draft.lines.all(line => line.rule != :free) { return without_free }
 
   draft.free_layers
-    .filter_map(free_layer => strictest_stack(copy draft.layers + [free_layer], draft.line_count()))
-    .min_by(lines => effort(lines))
+    .filter_map(
+      free_layer => first_order_that_fits(copy draft.layers + [free_layer], draft.line_count())
+    )
+    .min_by(lines => effort_to_read(lines))
 }
 
 // A sign is easier to read if its stricter rules are higher, and then if it has less to read.
-fn effort(lines: [Statement]) -> (List<(Int, Int, Bool)>, Int, Int) {
+data Effort { ranks_from_top: List<Rank>, line_count: Int, letter_count: Int }
+
+Effort is Ordered
+
+fn effort_to_read(lines: [Statement]) -> Effort {
   var ranks = lines.map(line => line.rule.rank())
   ranks.dedup()
-  (ranks, lines.size, lines.sum(line => wording.statement_text(line).size))
+  letter_count = lines.sum(line => wording.statement_text(line).size)
+  Effort { ranks_from_top: ranks, line_count: lines.size, letter_count }
 }
 
 // Goes through the layers' orders, from strictest first on, and returns the first that fits in
 // `max_lines`. It's none if no order fits, or if the search gives up.
-fn strictest_stack(layers: [Layer], max_lines: Int) -> List<Statement>? {
+fn first_order_that_fits(layers: [Layer], max_lines: Int) -> List<Statement>? {
   claim if result is some(lines) { lines.size <= max_lines }
 
   // The search skips orders by `fewest_lines`, which is only an estimate on a ragged grid. The

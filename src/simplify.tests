@@ -110,7 +110,7 @@ fn fewest_lines_offered(sign: Sign) -> Size {
   }
 }
 
-test "three more curbs that lost their tips when signs were put in order" {
+test "a tip is found even where dropping or merging the sign's lines finds none" {
   sign = Sign(ordinary_curb(each(u64(702), 2435, 2949)))
   expect fewest_lines_offered(sign) == sign.line_count() - 1
 }

@@ -80,7 +80,11 @@ pub fn Rule.with_permits(self, permits: Permits) -> Rule {
 
 // A stricter rule has a lower rank. Within a kind, the shortest limit is the strictest, and then
 // the rule without the exemption.
-pub fn Rule.rank(self) -> (Int, Int, Bool) {
+pub data Rank { kind: Int, limit_minutes: Int, is_exempt: Bool }
+
+pub Rank is Ordered
+
+pub fn Rule.rank(self) -> Rank {
   kind = match self {
     :no_parking => 0
     :loading(_) => 1
@@ -90,7 +94,8 @@ pub fn Rule.rank(self) -> (Int, Int, Bool) {
     :free => 5
   }
 
-  (kind, if @limit().minutes is some(minutes) { minutes } else { Int.max_value() }, @is_exempt())
+  limit_minutes = if @limit().minutes is some(minutes) { minutes } else { Int.max_value() }
+  Rank { kind, limit_minutes, is_exempt: @is_exempt() }
 }
 
 // The rule's name on a sign, such as "2 HR PAID PARKING".

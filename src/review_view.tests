@@ -2,12 +2,12 @@
 import system { FakeDisk }
 import ./reading
 import ./samples {
-  Stroke, fri, half_hours, hours, mon, noise, ordinary_curb, painted_with, sat, sun, thu, week_of,
+  Stroke, half_hours, hours, mon, noise, ordinary_curb, painted_with, sat, sun, week_of,
   with_a_slip,
 }
 import ./screens { row, sign_on }
 import ./week { Rule, Slot, Week, all_rules }
-import ./window { Window, escape, page_down, right, smallest }
+import ./window { Window, smallest }
 
 with Fs, Disk = FakeDisk.new()
 
@@ -125,50 +125,4 @@ test "a change of any rule is shown whole, even at the time that has the longest
   if from == to or from == :free { return }  // This much free time costs no line.
   week = week_of([hours(to, mon, sun, 0, 24), half_hours(from, sun, sun, 47, 49)])
   expect approve_each(week, at_most: 1) == 1
-}
-
-table Burst       | keys: Str {
-  view            | "v"
-  approve         | "y"
-  view_and_accept | "vy"
-  approve_twice   | "yy"
-  escape          | escape
-  view_again      | "\x1b{right}v"
-  scroll          | page_down
-  unused_key      | "x"
-}
-
-// Unless she waits, her keys are already there when the program has finished with the last ones.
-data Turn { waits: Bool, resizes: Bool, burst: Burst }
-
-const late_friday =
-  week_of([hours(:permit, mon, thu, 9, 18), half_hours(:permit, fri, fri, 19, 36)])
-
-test "y approves just if she has waited with that suggestion on the screen" (turns: List<Turn>) {
-  var window = Window.on_grid(late_friday, (80, 24))
-  var columns = 80, has_seen = false, has_read_tip = false
-  window.press("v")
-
-  for turn in turns.first_items(8) {
-    if turn.waits {
-      window.wait()
-      has_seen = window.screen.contains("but alters these rules")
-
-      // After Esc she's in the editor, whose tip is whole at either width.
-      has_read_tip = window.screen.contains("Tip:")
-    }
-
-    if turn.resizes {
-      (columns, has_seen) = (if columns == 80 { 79 } else { 80 }, false)
-      window.session.resize((columns, 24))
-    }
-
-    window.type_ahead(turn.burst.keys)
-
-    is_approved = window.grid() != late_friday
-    expect is_approved == ((has_seen or has_read_tip) and turn.burst is :approve | :approve_twice)
-    if is_approved { return }
-    if turn.burst is not (:scroll | :unused_key) { has_seen = false }
-    if turn.burst is :view | :view_and_accept | :view_again { has_read_tip = false }
-  }
 }

@@ -28,6 +28,28 @@ pub const high_street_sign = """
 
   """
 
+pub const late_saturday = """
+  2 HR PAID PARKING: MON-FRI, 9AM-8PM
+  2 HR PAID PARKING: SAT, 9:30AM-8PM
+
+  """
+
+// It has two tips, for Friday and then for Saturday.
+pub const four_lines = """
+  NO PARKING: MON-THU, 4PM-6PM
+  NO PARKING: FRI, 4:30PM-6PM
+  PAID PARKING: SAT, 9AM-NOON
+  PAID PARKING: SUN, 10AM-NOON
+
+  """
+
+// Its tip has three changes.
+pub const three_late_days = """
+  PERMIT ONLY: MON-THU, 9AM-6PM
+  PERMIT ONLY: FRI-SUN, 9:30AM-6PM
+
+  """
+
 // Its tip mends Saturday, and the tip after that drops Tuesday's hour.
 pub const tuesday_sign = """
   NO PARKING: TUE, 8AM-9AM

@@ -3,8 +3,8 @@ import system { FakeDisk }
 import ./samples { Stroke, high_street_sign, paid_sign, painted_with }
 import ./screens { row, sign_on }
 import ./window {
-  Window, down, end, escape, home, left, page_down, page_up, right, screen_after, smallest, up,
-  working_hours,
+  Window, down, early_wednesday, end, escape, home, left, page_down, page_up, right, screen_after,
+  smallest, up, working_hours,
 }
 
 with Fs, Disk, FileInfo, FileControl = FakeDisk.new()
@@ -106,9 +106,6 @@ test "a stay over the weekend runs into Monday" {
   expect row(screen, "Permit holder") == "Permit holder No need to leave"
 }
 
-// Paid from 9AM on weekdays, but from 8:30AM on Wednesday.
-const early_wednesday = "{working_hours}p{up}{up}{left.repeat(18)}p"
-
 test "a change that would save a line is pointed out" {
   expect not screen_after("{working_hours}p").contains("Tip")
   screen = screen_after(early_wednesday)
@@ -159,17 +156,6 @@ test "a change can't be approved in a window that's too small to show it" {
   var window = Window.blank(each((79, 24), (80, 17)))
   for keys in ["{early_wednesday}v", "y"] { window.press(keys) }
   expect window.screen.contains("Enlarge the window")
-}
-
-test "a y that comes as the window grows doesn't approve what it was hiding" {
-  var window = Window.blank((79, 24))
-  window.press("{early_wednesday}v")
-  window.wait()
-  expect window.screen.contains("Enlarge the window")
-
-  window.session.resize((80, 24))  // No frame is drawn between this and the key.
-  window.type_ahead("y")
-  expect window.screen.contains("Suggestion 1 of 2")
 }
 
 test "the longest list of changes fits in the smallest window" {

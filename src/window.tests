@@ -25,6 +25,9 @@ pub const escape = "\x1b"
 pub const working_hours = " " + right.repeat(17) + down.repeat(4)  // MON-FRI, 9AM-6PM
 pub const whole_week = "{home} {end}{down.repeat(6)}"
 
+// Paints weekdays as paid from 9AM, but Wednesday from 8:30AM, which brings a tip.
+pub const early_wednesday = "{working_hours}p{up}{up}{left.repeat(18)}p"
+
 pub const smallest = (80, 18)
 const usual = (100, 24)
 

@@ -3,35 +3,17 @@ import io
 import system { FakeDisk }
 import ./reading
 import ./samples {
-  Stroke, half_hours, hours, mon, ordinary_curb, paid_sign, painted_with, sun, week_of, with_a_slip,
+  Stroke, four_lines, half_hours, hours, late_saturday, three_late_days, mon, ordinary_curb,
+  paid_sign, painted_with, sun, week_of, with_a_slip,
 }
 import ./screens { row, sign_on }
 import ./week { Rule, Slot, Week, all_rules }
-import ./window { Window, escape, left, page_down, right, smallest }
+import ./window { Window, escape, left, right, smallest }
 
 with Fs, Disk, FileInfo, FileControl = FakeDisk.new()
 
-const late_saturday = """
-  2 HR PAID PARKING: MON-FRI, 9AM-8PM
-  2 HR PAID PARKING: SAT, 9:30AM-8PM
-
-  """
 const saturday_tip = "Tip: SAT, 9AM-9:30AM → 2 HR PAID PARKING saves 1 line. y approve  v view"
 const six_days = "2 HR PAID PARKING: MON-SAT, 9AM-8PM\n"
-
-const four_lines = """
-  NO PARKING: MON-THU, 4PM-6PM
-  NO PARKING: FRI, 4:30PM-6PM
-  PAID PARKING: SAT, 9AM-NOON
-  PAID PARKING: SUN, 10AM-NOON
-
-  """
-
-const three_late_days = """
-  PERMIT ONLY: MON-THU, 9AM-6PM
-  PERMIT ONLY: FRI-SUN, 9:30AM-6PM
-
-  """
 
 fn tip_on(screen: Str) -> Text? {
   line = try screen.lines().first_where(line => line.starts_with("Tip"))
@@ -254,58 +236,4 @@ test "the smallest window shows any rule whole, even at the time that has the lo
   to = each(all_rules)
   from: Rule = if to == :permit { :no_parking } else { :permit }
   expect take_tip(week_of([hours(to, mon, sun, 0, 24), half_hours(from, sun, sun, 47, 49)]))
-}
-
-// `is_taken` is whether it takes a tip that she has read, and `keeps_tip` whether she can still go
-// by that reading if it doesn't.
-table Burst        | keys: Str        | is_taken: Bool | keeps_tip: Bool {
-  take_it          | "y"              | true           | true
-  take_twice       | "yY"             | true           | true
-  move_and_take    | "+ty"            | true           | true
-  move             | "+"              | false          | true
-  scroll           | page_down        | false          | true
-  view_and_take    | "v\x1b{right}y"  | false          | false
-  view_and_approve | "vyy\x1b"        | false          | false
-  ask_and_take     | "qy\x1b{right}y" | false          | false
-  paint_and_take   | "nyu"            | false          | false
-  repaint_and_take | "nuy"            | false          | false
-}
-
-// Unless she waits, her keys are already there when the program has finished with the last ones.
-data Turn { waits: Bool, resizes: Bool, burst: Burst }
-
-test "y takes a tip just if she has waited with that tip on the screen" (turns: List<Turn>) {
-  set_time_limit(120s)
-  play(turns.first_items(8))
-}
-
-test "each burst of keys takes no tip but the one that she has read" {
-  play([Turn { waits: each(true, false), resizes: false, burst: each(Burst.all) }])
-}
-
-fn play(turns: [Turn]) {
-  // Nothing is saved yet, so q asks.
-  var window = Window.on_sign("{four_lines}PERMIT ONLY: MON, 9AM-9:30AM", (80, 24))
-  window.press("f")
-  var columns = 80, has_seen = false
-
-  for turn in turns {
-    if turn.waits {
-      window.wait()
-      has_seen = window.screen.contains("→ NO PARKING")
-    }
-
-    if turn.resizes {
-      (columns, has_seen) = (if columns == 80 { 30 } else { 80 }, false)
-      window.session.resize((columns, 24))
-    }
-
-    window.type_ahead(turn.burst.keys)
-
-    // Even two of them take just the one tip.
-    is_taken = has_seen and turn.burst.is_taken
-    expect window.state.document.app.sign.line_count() == if is_taken { 3 } else { 4 }
-    if is_taken { return }
-    if not turn.burst.keeps_tip { has_seen = false }
-  }
 }

@@ -8,6 +8,11 @@ pub fn row(screen: Str, start: Str) -> Text {
   line.words().list().join(" ")
 }
 
+pub fn tip_on(screen: Str) -> Text? {
+  line = try screen.lines().first_where(line => line.starts_with("Tip"))
+  line.trim_end()
+}
+
 pub fn day_named(name: Str) -> Int {
   ["MON", "TUE", "WED", "THU", "FRI", "SAT", "SUN"].find(name) else panic("{name} isn't a day")
 }

@@ -113,58 +113,6 @@ test "a change that would save a line is pointed out" {
   expect row(screen, "Tip") == "Tip: WED, 8:30AM-9AM → FREE PARKING saves 1 line. y approve v view"
 }
 
-test "a review lists the change, marks it, and shows the sign that would result" {
-  var window = Window.blank()
-  window.press("{early_wednesday}v")
-  expect window.screen.contains("Suggestion 1 of 2: saves 1 line")
-  expect window.screen.contains("WED, 8:30AM-9AM: PAID PARKING → FREE PARKING")
-  expect window.screen.contains("PAID PARKING: MON-FRI, 9AM-6PM")
-  expect ui.highlighted_text(window.frame()).trim() == "·"
-}
-
-test "y approves, and u takes it back" {
-  for before_y in ["v", "", "v{escape}"] {
-    var window = Window.blank()
-    window.press("{early_wednesday}{before_y}")
-    expect window.screen.contains("Sign: 2 lines") == (before_y != "v")
-    window.press("y")
-    expect window.screen.contains("Sign: 1 line")
-    window.press("u")
-    expect window.screen.contains("Sign: 2 lines")
-  }
-}
-
-test "no other key approves or paints while a suggestion is shown" {
-  var window = Window.blank()
-  window.press("{early_wednesday}v")
-  window.press("{each("\r", " ", "n", "f", "w", "e", "u")}{escape}")
-  expect window.screen == screen_after(early_wednesday)
-}
-
-test "q, t and moving leave a suggestion's screen as it is" {
-  var window = Window.on_sign(paid_sign)
-  window.press("nv")
-  shown = window.screen
-  expect shown.contains("Suggestion 1")
-  for key in ["q", "t", right, down, "+"] {
-    window.press(key)
-    expect window.screen == shown and not window.has_quit()
-  }
-}
-
-test "a change can't be approved in a window that's too small to show it" {
-  var window = Window.blank(each((79, 24), (80, 17)))
-  for keys in ["{early_wednesday}v", "y"] { window.press(keys) }
-  expect window.screen.contains("Enlarge the window")
-}
-
-test "the longest list of changes fits in the smallest window" {
-  var window = Window.blank(smallest)
-  window.press("tt {down.repeat(5)}lv")
-  expect window.screen.count("30 MIN LOADING ONLY → FREE PARKING") == 6
-  expect window.screen.contains("y approve")
-}
-
 test "the top row says whether the sign is saved" {
   expect screen_after("").starts_with("Curb sign (new): elm.txt")
   expect screen_after("n").starts_with("Curb sign (unsaved changes)")

@@ -106,6 +106,19 @@ test "a file in another order opens as the same grid, and is shown and saved in 
   expect Stdout.out.cut_bytes("PERMIT ONLY: MON-FRI").0.contains("NO PARKING: MON-FRI, 4PM-6PM")
 }
 
+test "limits and exemptions are saved strictest first, however they were typed" {
+  sign = """
+    PERMIT ONLY: SAT, 8AM-6PM
+    4 HR PAID PARKING, PERMITS EXEMPT: FRI, 8AM-6PM
+    PAID PARKING: THU, 8AM-6PM
+    1 HR PARKING, PERMITS EXEMPT: WED, 8AM-6PM
+    2 HR PARKING: TUE, 8AM-6PM
+    2 HR PARKING, PERMITS EXEMPT: MON, 8AM-6PM
+    """
+  Fs.files["sign.txt"] = sign.lines().reversed().join("\n").lower_ascii().into_bytes()
+  expect run_with("sq") == 0 and Fs.files["sign.txt"] == "{sign}\n"
+}
+
 test "the command line can name the file" {
   Env.arguments = ["elm.txt"]
   expect run_with("lsq") == 0

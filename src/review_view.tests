@@ -38,3 +38,8 @@ test "q, t and moving leave a suggestion's screen as it is" {
     expect window.screen == shown and not window.has_quit()
   }
 }
+
+test "a sign that hasn't been approved isn't saved" {
+  _ = screen_after("{early_wednesday}vs")
+  expect not Fs.files.has("elm.txt")
+}

@@ -3,6 +3,7 @@ import file_details
 import io
 import system { FakeDisk }
 import ./reading
+import ./samples { paid_sign }
 import ./sign { Sign }
 import ./week { Week }
 import ./window { Window, down, escape, right, smallest }
@@ -12,7 +13,6 @@ with Fs, Disk, FileInfo, FileControl = FakeDisk.new()
 const warning = "NOT SAVED: the file now holds another sign. Press s again to replace it"
 const saved = "Curb sign (saved): elm.txt"
 
-const paid = "PAID PARKING: MON-FRI, 9AM-6PM\n"
 const paid_below = "PAID PARKING: MON-FRI, 9AM-6PM (EXCEPT AS ABOVE)\n"
 const sign_of_a = "NO PARKING: MON, 9AM-9:30AM\n{paid_below}"
 const sign_of_b = "LOADING ONLY: TUE, 9AM-9:30AM\n{paid_below}"
@@ -22,7 +22,7 @@ fn file() -> Text? {
 }
 
 fn two_windows() -> (Window, Window) {
-  io.save("elm.txt", paid)
+  io.save("elm.txt", paid_sign)
   (Window.open("elm.txt", smallest), Window.open("elm.txt", smallest))
 }
 
@@ -140,7 +140,7 @@ test "a sign that appears gets a warning, which doesn't let her replace what isn
 
 test "a save leaves a line that was added by hand and would have no effect" {
   var (_, b) = two_windows()
-  by_hand = "{paid}NO PARKING: TUE, 9AM-10AM (EXCEPT AS ABOVE)\n"
+  by_hand = "{paid_sign}NO PARKING: TUE, 9AM-10AM (EXCEPT AS ABOVE)\n"
   io.save("elm.txt", by_hand)
   b.press("ns")
   expect b.top_row() == "NOT SAVED: elm.txt now holds something that isn't a sign"
@@ -224,8 +224,8 @@ table Keys   | typed: List<Text> {
 table Edit   | text: Text? {
   removed    | none
   emptied    | ""
-  as_it_was  | paid
-  retyped    | "\n{paid.lower_ascii()}"
+  as_it_was  | paid_sign
+  retyped    | "\n{paid_sign.lower_ascii()}"
   as_a_would | sign_of_a
   corrected  | "NO PARKING: AT ALL TIMES"
   not_a_sign | "buy milk"
@@ -233,7 +233,8 @@ table Edit   | text: Text? {
 
 data Turn { by_hand: Edit?, is_second_window: Bool, waits: Bool, keys: Keys }
 
-// What one officer knows, going by the ticket's words. It's kept apart from the program's state.
+// What one officer knows, going by the rules on saving in NOTES.md. It's kept apart from the
+// program's state.
 type Officer {
   own: Week?,
   warned_of: Week? = none,
@@ -272,7 +273,7 @@ test "whoever writes the file, s replaces just what she knows of or was shown a 
   set_time_limit(120s)
   (a, b) = two_windows()
   var windows = [a, b], text = file()
-  var officers = List.filled(2, Officer { own: reading.read_sign(paid) })
+  var officers = List.filled(2, Officer { own: reading.read_sign(paid_sign) })
   for turn in turns.first_items(12) {
     if turn.by_hand is some(change) {
       text = change.text

@@ -8,6 +8,13 @@ pub fn row(screen: Str, start: Str) -> Text {
   line.words().list().join(" ")
 }
 
+pub const everyone: List<Text> = ["Not paying", "Paying", "Permit holder", "Delivery"]
+pub const without_permits: List<Text> = ["Not paying", "Paying", "Delivery"]
+
+pub fn expect_rows(screen: Str, drivers: [Text], told: Str) {
+  for driver in drivers { expect row(screen, driver) == "{driver} {told}" }
+}
+
 pub fn tip_on(screen: Str) -> Text? {
   line = try screen.lines().first_where(line => line.starts_with("Tip"))
   line.trim_end()

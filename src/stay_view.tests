@@ -1,10 +1,84 @@
+import io
 import system { FakeDisk }
 import ./samples { Stroke, hours, mon, ordinary_curb, painted_with, week_of }
-import ./screens { day_named, row, time_named }
+import ./screens {
+  day_named, everyone, expect_rows, minute_named, row, time_named, without_permits,
+}
 import ./statement
-import ./window { Window }
+import ./window { Window, left, right, screen_after, smallest, whole_week, working_hours }
 
-with Fs, Disk = FakeDisk.new()
+with Fs, Disk, FileInfo, FileControl = FakeDisk.new()
+
+test "each driver is told when to leave, and why" {
+  screen = screen_after("tttt{working_hours}p{right}n{left.repeat(3)}")
+  expect screen.contains("Arriving FRI 4:30PM: 2 HR PAID PARKING")
+  expect row(screen, "Paying") == "Paying Leave by FRI 6PM 1h 30m NO PARKING begins"
+  expect row(screen, "Not paying") == "Not paying May not park"
+  expect row(screen_after(""), "Delivery") == "Delivery No need to leave"
+}
+
+test "the arrival can be any minute" {
+  screen = screen_after("tttt{working_hours}p{left.repeat(6)}++=+-")
+  expect screen.contains("Arriving FRI 2:33PM")
+  expect row(screen, "Paying") == "Paying Leave by FRI 4:33PM 2h 2 HR limit is up"
+}
+
+test "a stay over the weekend runs into Monday" {
+  screen = screen_after("{working_hours}r{right}")
+  expect row(screen, "Paying") == "Paying Leave by MON 9AM 2d 15h PERMIT ONLY begins"
+  expect row(screen, "Permit holder") == "Permit holder No need to leave"
+}
+
+test "all four drivers are held to the limit" {
+  (arrival, told) = each(
+    ("MON 9AM", "Leave by MON 11AM 2h 2 HR limit is up"),
+    ("MON 3:59PM", "Leave by MON 5:59PM 2h 2 HR limit is up"),
+    ("MON 4PM", "Leave by TUE 10AM 18h 2 HR limit is up"),
+    ("FRI 4PM", "Leave by MON 10AM 2d 18h 2 HR limit is up"),
+  )
+
+  var window = Window.on_sign("2 HR PARKING: MON-FRI, 8AM-6PM", smallest)
+  window.arrive_at(minute_named(arrival))
+  expect_rows(window.screen, everyone, told)
+}
+
+test "a limit runs on where an exemption ends, but for a permit holder it starts there" {
+  evening = "2 HR PARKING, PERMITS EXEMPT: SUN, 6PM-MIDNIGHT"
+  var window = Window.on_sign("2 HR PARKING: MON, 12AM-6AM\n{evening}", smallest)
+  window.arrive_at(minute_named("SUN 11PM"))
+  expect_rows(window.screen, without_permits, "Leave by MON 1AM 2h 2 HR limit is up")
+  expect_rows(window.screen, ["Permit holder"], "Leave by MON 2AM 3h 2 HR limit is up")
+
+  window = Window.on_sign("1 HR PAID PARKING: MON, 12AM-6AM\n{evening}", smallest)
+  window.arrive_at(minute_named("SUN 11PM"))
+  expect_rows(window.screen, ["Paying"], "Leave by MON 1AM 2h 1 HR limit is up")
+  expect_rows(
+    window.screen,
+    ["Not paying", "Permit holder", "Delivery"],
+    "Leave by SUN MIDNIGHT 1h 1 HR PAID PARKING begins",
+  )
+}
+
+test "an exemption from paying is for permit holders alone, and only where it's posted" {
+  exempt_on_weekdays = """
+    1 HR PAID PARKING: SAT, 9AM-6PM
+    1 HR PAID PARKING, PERMITS EXEMPT: MON-FRI, 9AM-6PM
+    """
+  var window = Window.on_sign(exempt_on_weekdays, smallest)
+  window.press("s")
+  expect io.read_text("elm.txt") == "{exempt_on_weekdays}\n"
+
+  window.arrive_at(minute_named("FRI 10AM"))
+  expect_rows(window.screen, ["Not paying", "Delivery"], "May not park")
+  expect_rows(window.screen, ["Paying"], "Leave by FRI 11AM 1h 1 HR limit is up")
+  expect_rows(window.screen, ["Permit holder"], "Leave by SAT 9AM 23h 1 HR PAID PARKING begins")
+  window.arrive_at(minute_named("MON 8AM"))
+  expect_rows(window.screen, ["Not paying"], "Leave by MON 9AM 1h 1 HR PAID PARKING begins")
+
+  window.press("{whole_week}e")
+  expect window.sign() == "1 HR PAID PARKING, PERMITS EXEMPT: MON-SAT, 9AM-6PM\n"
+  expect_rows(window.screen, ["Permit holder"], "No need to leave")
+}
 
 fn leave_text(arrival: Minute, minute: Size) -> Text {
   deadline_text(arrival, Deadline { minute, rule: :no_parking })
@@ -164,8 +238,6 @@ test "exemptions change no word of the rows of the drivers who have no permit" (
   for arrival in arrivals {
     before.arrive_at(arrival)
     after.arrive_at(arrival)
-    for name in ["Not paying", "Paying", "Delivery"] {
-      expect row(after.screen, name) == row(before.screen, name)
-    }
+    for name in without_permits { expect row(after.screen, name) == row(before.screen, name) }
   }
 }

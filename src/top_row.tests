@@ -2,7 +2,7 @@
 import file_details
 import system { FakeDisk }
 import ./samples { paid_sign }
-import ./window { Window, smallest }
+import ./window { Window, screen_after, smallest }
 
 with Fs, Disk, FileInfo, FileControl = FakeDisk.new()
 
@@ -12,6 +12,13 @@ const a_pipe = ": it's a pipe, a socket or a device that can't be used here"
 fn top_row_at(edit window: Window, columns: Int) -> Text {
   window.resize((columns, 18))
   window.top_row()
+}
+
+test "the top row says whether the sign is saved" {
+  expect screen_after("").starts_with("Curb sign (new): elm.txt")
+  expect screen_after("n").starts_with("Curb sign (unsaved changes)")
+  expect screen_after("ns").starts_with("Curb sign (saved)")
+  expect screen_after("nsu").starts_with("Curb sign (unsaved changes)")
 }
 
 test "a long name loses its front, so that she can read why a save failed" {

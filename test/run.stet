@@ -9,6 +9,10 @@ import extra/tui
 
 const one_rule = "NO PARKING: MON, 9AM-9:30AM\n"
 
+const downtown: List<Text> = [
+  "NO PARKING", "PERMIT ONLY", "PAID PARKING", "1 HR PAID PARKING", "LOADING ONLY",
+]
+
 // The running program. Its output is played on `screen`, which is a terminal emulator.
 type Window { child: exec.Child, screen: tui.Pane }
 
@@ -51,7 +55,7 @@ fn Window.quit(take self) {
 }
 
 // The longest sign there is: a line for each half hour, with no two neighbors alike.
-fn ragged_sign(rules: [Str]) -> Text {
+fn ragged_sign(rules: [Text]) -> Text {
   var sign = "", generator = random.new(1), rule = 0
   for day in ["MON", "TUE", "WED", "THU", "FRI", "SAT", "SUN"] {
     for time in 0..48 {
@@ -69,64 +73,113 @@ fn clock(half_hours: Int) -> Text {
   "{(half_hours / 2 + 11) % 12 + 1}:{minutes}{if half_hours < 24 { "AM" } else { "PM" }}"
 }
 
-fn main() {
-  run([("", "needs no sign"), ("n", "NO PARKING: MON, 9AM-9:30AM"), ("s", "(saved)")])
-  if io.read_text("sign.txt") != one_rule { panic("it saved another sign") }
-
-  rules = ["NO PARKING", "PERMIT ONLY", "PAID PARKING", "1 HR PAID PARKING", "LOADING ONLY"]
-  io.save("sign.txt", ragged_sign(rules))
-  run([("", "Tip:"), ("v", "Suggestion 1 of"), ("y", "(unsaved changes)"), ("s", "(saved)")])
-  run([("", "(saved)")])
-
-  // Painting is slow on this sign, so the y is typed long before the suggestion is drawn.
-  saved = io.read_text("sign.txt")
-  run([("", "Tip:"), ("fufufuv", ""), ("y", "Suggestion 1 of"), ("\x1b", "Arriving"), ("s", "")])
-  if io.read_text("sign.txt") != saved { panic("a y that was typed ahead changed the rules") }
-
-  // Likewise the second s, long before the warning is drawn.
-  other = "NO PARKING: AT ALL TIMES\n"
-  var window = Window.open("sign.txt")
-  window.press("", "Tip:")
-  io.save("sign.txt", other)
-  window.press("sfufufu", "")
-  window.press("s", "the file now holds another sign")
-  window.press("\x1b[C", "Arriving MON 9:30AM")
-  if io.read_text("sign.txt") != other { panic("an s that was typed ahead replaced a sign") }
-  _ = tasks.sleep(1s)  // She reads the warning.
-  window.press("s", "(saved)")
+// Starts the program, types each step's keys and waits for its text, and then quits.
+fn run(steps: [(Str, Str)], file: Str) {
+  var window = Window.open(file)
+  for (keys, expected) in steps { window.press(keys, expected) }
   window.quit()
-  if io.read_text("sign.txt") != saved { panic("an s after the warning didn't save her sign") }
+}
 
-  // Alt-F and Alt-Shift-P, and then Alt-R and Alt-L behind keys that keep the program busy.
-  run([("", "Tip:"), ("\x1bf", ""), ("\x1bP", ""), ("", ""), ("fu\x1br", ""), ("\x1bls", "")])
-  if io.read_text("sign.txt") != saved { panic("Alt and a letter changed the rules") }
-
-  check_tip(ragged_sign(rules))
+// Each check has files of its own, so it can be run by itself.
+fn main() {
+  check_new_sign()
+  check_suggestion()
+  check_y_typed_ahead()
+  check_s_typed_ahead()
+  check_alt()
+  check_tip()
   check_permit_zone()
   check_names()
   check_pipe()
   check_long_name()
 }
 
+fn check_new_sign() {
+  run([("", "needs no sign"), ("n", one_rule.trim()), ("s", "(saved)")], "sign.txt")
+  if io.read_text("sign.txt") != one_rule { panic("it saved another sign") }
+}
+
+// On the most ragged street, a suggestion is approved and saved, and the file opens again.
+fn check_suggestion() {
+  io.save("cedar.txt", ragged_sign(downtown))
+  approve_and_save("cedar.txt")
+  run([("", "(saved)")], "cedar.txt")
+}
+
+fn approve_and_save(file: Str) {
+  run([("", "Tip:"), ("v", "Suggestion 1 of"), ("y", "(unsaved changes)"), ("s", "(saved)")], file)
+}
+
+// Puts the most ragged sign in this file, in the program's own wording, and returns that. Painting
+// is slow on it, so "fu" keeps the program busy and changes nothing.
+fn save_ragged_sign(file: Str) -> Text {
+  io.save("./{file}", ragged_sign(downtown))
+  run([("", "Tip:"), ("s", "")], file)
+  io.read_text("./{file}")
+}
+
+// The y is typed long before the suggestion is drawn.
+fn check_y_typed_ahead() {
+  saved = save_ragged_sign("yew.txt")
+  run(
+    [("", "Tip:"), ("fufufuv", ""), ("y", "Suggestion 1 of"), ("\x1b", "Arriving"), ("s", "")],
+    "yew.txt",
+  )
+
+  if io.read_text("yew.txt") != saved { panic("a y that was typed ahead changed the rules") }
+}
+
+// The second s is typed long before the warning is drawn.
+fn check_s_typed_ahead() {
+  (saved, other) = (save_ragged_sign("spruce.txt"), "NO PARKING: AT ALL TIMES\n")
+  var window = Window.open("spruce.txt")
+  window.press("", "Tip:")
+  io.save("spruce.txt", other)
+  window.press("sfufufu", "")
+  window.press("s", "the file now holds another sign")
+  window.press("\x1b[C", "Arriving MON 9:30AM")
+  if io.read_text("spruce.txt") != other { panic("an s that was typed ahead replaced a sign") }
+
+  _ = tasks.sleep(1s)  // She reads the warning.
+  window.press("s", "(saved)")
+  window.quit()
+  if io.read_text("spruce.txt") != saved { panic("an s after the warning didn't save her sign") }
+}
+
+// Alt-F and Alt-Shift-P, and then Alt-R and Alt-L behind keys that keep the program busy.
+fn check_alt() {
+  saved = save_ragged_sign("alder.txt")
+  run(
+    [("", "Tip:"), ("\x1bf", ""), ("\x1bP", ""), ("", ""), ("fu\x1br", ""), ("\x1bls", "")],
+    "alder.txt",
+  )
+
+  if io.read_text("alder.txt") != saved { panic("Alt and a letter changed the rules") }
+}
+
 // On the most ragged street, y gives what v and y do, however long it's held.
-fn check_tip(sign: Str) {
-  for file in ["viewed.txt", "taken.txt"] { io.save("./{file}", sign) }
-  (changed, saved) = ("(unsaved changes)", "(saved)")
-  run([("", "Tip:"), ("v", "Suggestion 1 of"), ("y", changed), ("s", saved)], "viewed.txt")
+fn check_tip() {
+  for file in ["viewed.txt", "taken.txt"] { io.save("./{file}", ragged_sign(downtown)) }
+  approve_and_save("viewed.txt")
 
   var window = Window.open("taken.txt")
   window.press("", "Tip:")
   _ = tasks.sleep(2s)  // She reads the tip.
-  window.press("yy", changed)
+  window.press("yy", "(unsaved changes)")
   for _ in 0..40 { window.press("y", "") }
-  window.press("s", saved)
+  window.press("s", "(saved)")
   window.quit()
   if io.read_text("taken.txt") != io.read_text("viewed.txt") { panic("y didn't take just the tip") }
 }
 
 // The most ragged street joins a permit zone, and leaves it again.
 fn check_permit_zone() {
-  rules = ["NO PARKING", "15 MIN PAID PARKING", "2 HR PARKING", "2 HR PARKING, PERMITS EXEMPT"]
+  rules: List<Text> = [
+    "NO PARKING",
+    "15 MIN PAID PARKING",
+    "2 HR PARKING",
+    "2 HR PARKING, PERMITS EXEMPT",
+  ]
   io.save("birch.txt", ragged_sign(rules))
   whole_week = "\x1b[H \x1b[F{"\x1b[B".repeat(6)}"
   for is_exempt in [true, false] {
@@ -215,11 +268,4 @@ fn check_refuses(file: Str, reason: Str) {
   message = ended.error.utf8_lossy()
   is_explained = message.lines().size == 1 and message.contains(file) and message.contains(reason)
   if ended.code() != 1 or not is_explained { panic("{file} gave {ended.code()}: {message}") }
-}
-
-// Starts the program, types each step's keys and waits for its text, and then quits.
-fn run(steps: [(Str, Str)], file: Str = "sign.txt") {
-  var window = Window.open(file)
-  for (keys, expected) in steps { window.press(keys, expected) }
-  window.quit()
 }

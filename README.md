@@ -1,112 +1,105 @@
 # Curb sign
 
-Fill in a week of curb rules, half hour by half hour, and get the matching parking sign in few lines. It shows when a car that's parked at the cursor has to leave, and points out small changes that would save a line.
+This terminal program is for a city parking officer who knows what a curb should allow, and has to word its sign. You fill in a week of rules, half hour by half hour, and it writes the matching sign in few lines. It also shows when a car that's parked at any moment has to leave, and points out small changes that would save a line.
+
+## Make a sign
+Build the program, and start it on a new file, in a window of at least 80 columns by 18 rows.
 
     stet build
-    tmp/main elm-street.txt    # opens the sign if it's there; the default is sign.txt
+    tmp/main elm-street.txt
 
-It needs a window of at least 80 columns by 18 rows. A smaller one may cut things off.
+The cursor starts at 9AM on Monday.
+
+1. Press `t` four times to choose a limit of two hours.
+2. Press Space, Right 17 times and Down 4 times to select weekdays from 9AM to 6PM. Press `p` to paint them as paid parking.
+3. Press Space, Left 3 times and Up 4 times to select the evening rush. Press `n` for no parking.
+4. Press Left twice to arrive at 3PM on Monday. A driver who pays has to leave by 4PM, before the two hours are up.
 
 ```
-    12am  3am   6am   9am   noon  ▼     6pm   9pm
-MON RRRRRRRRRRRR··L30mP2hPPPPPPPPPPPNNNNP2hP····RRRR
- …
-SAT RRRRRRRRRRRR·······P2hPPPPPPPPPPPPPPPPPP····RRRR
-SUN RRRRRRRRRRRR································RRRR
-Arriving MON 3PM: 2 HR PAID PARKING ────────────────────────────────
+Curb sign (unsaved changes): elm-street.txt
+    12am  3am   6am   9am   noon  ▼     6pm   9pm      n  No parking      N
+MON ··················P2hPPPPPPPPPPPNNNN············   l  Loading         L
+TUE ··················P2hPPPPPPPPPPPNNNN············   p  Paid            P
+WED ··················P2hPPPPPPPPPPPNNNN············   w  Time-limited    W
+THU ··················P2hPPPPPPPPPPPNNNN············   r  Resident permit R
+FRI ··················P2hPPPPPPPPPPPNNNN············   f  Free            ·
+SAT ················································   e  Permits exempt  p w
+SUN ················································   t  Time limit: 2 HR
+Arriving MON 3PM: 2 HR PAID PARKING ────────────────────────────────────────────
 Not paying     May not park
 Paying         Leave by MON 4PM       1h         NO PARKING begins
- …
-Sign: 5 lines ──────────────────────────────────────────────────────
+Permit holder  May not park
+Delivery       May not park
+Sign: 2 lines ──────────────────────────────────────────────────────────────────
  N  NO PARKING: MON-FRI, 4PM-6PM
- L  30 MIN LOADING ONLY: MON-FRI, 7AM-9AM
- R  PERMIT ONLY: DAILY, 10PM-6AM NEXT DAY
- P  2 HR PAID PARKING: MON-FRI, 9AM-8PM (EXCEPT AS ABOVE)
- P  2 HR PAID PARKING: SAT, 9:30AM-8PM
-Tip: SAT, 9AM-9:30AM → 2 HR PAID PARKING saves 1 line. y approve  v view
+ P  2 HR PAID PARKING: MON-FRI, 9AM-4PM
+Arrows move  +/- minute  Space select  u undo  PgUp/Dn scroll  s save  q quit
 ```
 
+Press `s` to save and `q` to quit. The file holds just the sign:
+
+    $ cat elm-street.txt
+    NO PARKING: MON-FRI, 4PM-6PM
+    2 HR PAID PARKING: MON-FRI, 9AM-4PM
+
+The same command opens it again. If you name no file, the program uses sign.txt.
+
+## Keys
 | Key | What it does |
 |-|-|
-| Arrows, Home, End | Move by a half hour or a day, or to either end of the day |
-| `+` `-` | Move the arrival by a minute |
-| Space | Begin a block, which moving then extends. Go right past midnight for a night, and down to repeat it. Esc drops it |
-| `n` `l` `p` `r` `f` | Paint the block or the half hour as no parking, loading, paid, resident permit or free |
-| `w` | Paint it as time-limited parking, which anyone may use without paying. It needs a limit |
-| `e` | Exempt permit holders from the paid and time-limited half hours there, or take that back if they all have it |
-| `t` | Choose the time limit for the loading, paid and time-limited periods that you paint next |
-| `y` | Take the tip, and stay in the editor |
-| `v` | View a suggestion, or the next one. `y` approves it, and Esc keeps the rules as they are |
-| `u` | Undo |
-| PgUp, PgDn | Scroll a long sign |
-| `s`, `q` | Save the sign's text, and quit |
+| Arrows, Home, End | Move by a half hour or a day, or to either end of the day. |
+| `+` `-` | Move the arrival by a minute. |
+| Space | Begin a block, which moving then extends. Go right past midnight for a night, and down to repeat it. Esc drops it. |
+| `n` `l` `p` `r` `f` | Paint the block or the half hour as no parking, loading, paid, resident permit or free. |
+| `w` | Paint it as time-limited parking, which anyone may use without paying. It needs a limit. |
+| `e` | Exempt permit holders from the paid and time-limited half hours there, or take that back if they all have it. The grid shows exempt hours with a small `p` or `w`. |
+| `t` | Choose the time limit for the loading, paid and time-limited periods that you paint next. |
+| `y` | Take the tip. The cursor, the block and the limit stay as they are. |
+| `v` | View a suggestion, or the next one. `y` approves it, and Esc keeps the rules as they are. |
+| `u` | Undo the latest change to the grid. |
+| PgUp, PgDn | Scroll a long sign. |
+| `s`, `q` | `s` saves the sign's text, and `q` quits. Nothing is saved until you press `s`. |
 
-Alt and a character does what Esc does, and the character does nothing. Terminals send it as Esc and that character, so there's a limit to telling the two apart. A character counts as Alt if it comes within 50 ms of Esc, or if both were typed while the program was busy. A key whose bytes arrive further apart than that, as they may on a poor remote link, can't be told from typing: Alt-F, or even End, may then paint, and Left may answer `d` at the question about quitting.
+Capitals work too. Alt and a character does what Esc does, and the character does nothing.
 
-To try it, press Space, Right 17 times, Down 4 times and `p`. The sign reads `PAID PARKING: MON-FRI, 9AM-6PM`.
+## Tips
+The program suggests changes that would save a line, and that alter at most an hour of any day and three hours of the week. The first suggestion appears below the sign as a tip, with the hours of its first change and the rule that they'd get:
 
-For a residential sign, start on a new one. Press Left twice, Space, Right 19 times and Down 4 times to select the hours, then `t` four times and `w`. The sign reads `2 HR PARKING: MON-FRI, 8AM-6PM`. Then press Home, Space, End and Down 6 times to select the whole week, and `e`:
+    Tip: SAT, 9AM-9:30AM → 2 HR PAID PARKING saves 1 line. y approve  v view
 
-    2 HR PARKING, PERMITS EXEMPT: MON-FRI, 8AM-6PM
+Press `y` to take it, and `u` if you want the old grid back. `y` works once the row has been up for a second with no other `y`. A tip that says `and 2 more` has changes that its row doesn't show, so it offers only `v`. Press `v` to see them all, and then `y`.
 
-The grid shows time-limited hours as `W`, and exempt hours with a small `w` or `p`.
-
-The tip row gives some hours, and the rule that they'd get to save a line. Press `y` to take the tip, and `u` if you want the old grid back. Nothing is saved until you press `s`. `y` works once the row has been up for a second with no other `y`, so a double tap or a held key takes one tip at most. A tip that says `and 2 more` has changes that its row doesn't show, so it offers only `v`, and `y` won't take it there. Press `v` to see them all, and then `y`.
-
-If another window or an edit by hand has put another sign in the file, `s` writes nothing and warns on the top row. Press `s` again to replace that sign. For the first half second `s` is ignored, so a double tap replaces nothing.
-
-## Reading a sign
-Time that no line mentions is free. Hours belong to the day that they start on. `12AM` starts a day, and `MIDNIGHT` ends it. A line that says `(EXCEPT AS ABOVE)` or `ALL OTHER TIMES` gives way to the lines above it. `2 HR PARKING` is open to anyone without paying, for up to two hours. Where a line says `PERMITS EXEMPT`, a permit holder neither pays nor has a limit. The strictest rule comes first, unless the program finds another order that saves a line.
+## Reading and editing a sign
+Time that no line mentions is free. Hours belong to the day that they start on. `12AM` starts a day, and `MIDNIGHT` ends it. A line that says `(EXCEPT AS ABOVE)` or `ALL OTHER TIMES` gives way to the lines above it. `2 HR PARKING` is open to anyone without paying, for up to two hours. Where a line says `PERMITS EXEMPT`, a permit holder neither pays nor has a limit. A rule's lines stay together, and the strictest rule comes first, unless the program finds another order that saves a line.
 
 You can edit the file by hand. It's refused, with the line's number and the reason, if a line would have no effect, or if a day after `EXCEPT` isn't among the days before it.
 
-## How sure it is
-**Proved**
+If another window or an edit by hand has put another sign in the open file, `s` writes nothing and warns on the top row. Press `s` again to replace that sign. For the first half second `s` is ignored, so a double tap replaces nothing.
 
-These proofs stop short of the keyboard and the screen. What each key does, how one key's result is handed to the next, and the words that show a time, a tip, a change or a sign are only tested.
+## Limits
+- A window smaller than 80 by 18 may cut things off.
+- A sign may not be the shortest possible, and the tips may miss a saving. A sign that you wrote by hand can come back longer, and `s` then saves the longer one.
+- A time limit starts again when the rule changes, so a stay through several periods can be longer than any of their limits.
+- The top row goes on saying `saved` after the file is replaced or deleted, and `q` then quits without asking.
+- A change that another window or program makes to the file at the instant of a save can be lost.
+- Closing the terminal loses unsaved work.
+- Terminals send Alt and a character as Esc and that character. So a character counts as Alt if it comes within 50 ms of Esc, or if both were typed while the program was busy.
+- On a poor remote link, a key whose bytes arrive more than 50 ms apart can't be told from typing. Alt-F, or even End, may then paint, and Left may answer `d` at the question about quitting. The program also can't tell when a remote terminal shows what it drew.
 
-*The leave-by time*
-- For any grid, driver and minute of arrival, it's the first minute at which staying would break a rule. If there's no leave-by time, staying never would. The proof has its own list of who may park, who is exempt and how long each limit lasts.
-- A driver who obeys it is never in a no-parking period, or in one that's kept for someone else. Nor do they stand in a paid period without paying, unless it exempts their permit.
-- They never outstay a limit within one period, unless it exempts their permit. A limit starts again when the rule changes, so a stay through several periods can be longer than any of their limits.
-- Giving exemptions never changes the time for a driver without a permit, and never makes a permit holder's earlier.
+## What is proved and what is tested
+The rules behind the screen are proved, as far as this table says. What each key does, how one key's result is handed to the next, and everything that's drawn are only tested.
 
-*Changing the grid*
-- The grid changes only when you paint (which includes `e`), undo or approve.
-- Painting alters just the selected half hours. `e` alters only the exemption of the paid and time-limited ones: all get it if any lacked it, and otherwise all lose it. Which half hours a block selects, when it ends and which rule a brush paints are only tested.
-- A suggestion lists every half hour that would change and no other, each with its rule before and after. Approving the one that you're viewing gives exactly its grid.
-- The tip is the suggestion that `v` shows first. Approving it in the editor makes its change if it has only one, and otherwise leaves the grid alone. No other half hour changes, and the cursor, the block and the limit stay.
-- Undo gives back the grid from before the latest change that hasn't been undone, and does nothing if there isn't one.
+| | Proved | Only tested |
+|-|-|-|
+| **Leave-by time** | It's the first minute at which staying would break a rule, and if there's none, staying never would. An exemption never hurries a permit holder, or changes anyone else's time. | The words on the screen give that time. |
+| **The sign** | Putting its lines in order adds none. A rule comes straight after a milder one only where it gives way to that rule. | It's short, needs every line, and leaves the order only to save one. Its words mean to a person what they mean to the program. |
+| **Painting** | The grid changes only when you paint, exempt, undo or approve. Painting and exempting alter only the selected half hours, and undo gives back the earlier grid. | The right half hours are selected, and get the rule that you chose. |
+| **Suggestions** | Each lists exactly what it would change, and approving it gives exactly its grid. A tip is taken only if it has one change. | Good suggestions are found. `y` counts only once you could read the change. |
+| **Opening** | The editor starts only if the file is missing or reads as a sign. Each line, as the program reads it, is true of some half hour. | Lines are read correctly, and good signs open. Pipes, devices and missing folders are refused. |
+| **Saving** | Only a save writes a file. It writes the current sign to your file, and counts as saved only if that worked. It reads the file first, and leaves alone what isn't a sign, or another sign that it hasn't yet warned about. | You get time to read the warning, and can read why a save failed. A failing disk or a power cut leaves the old sign or the new one. |
 
-*The file*
-- The editor starts only if your file is missing or reads as a sign.
-- Every line of a file that opens is true of some half hour of its grid, going by the rule and the hours that the reading code finds in that line. Finding those, checking the days after `EXCEPT`, and that a good sign isn't refused are only tested.
-- Nothing but a save writes a file. It writes the current sign's text to your file, and counts as saved only if the write succeeded.
-- A save first reads the file again. It goes ahead if the file is missing, or holds the current grid, the one that you last saved (or opened, if you haven't saved), or the one that you're being warned about. If it holds any other sign, the save writes nothing and warns about that sign. If it isn't a sign, the save writes nothing.
-- A change that another window or program makes in the instant between that reading and the write can still be lost.
+Two more rules are checked on every call, since the searches behind them aren't proved:
+- Each sign's text is read back by separate code and compared with the grid, before it's shown or saved. If they ever differed, the key would be undone and an error shown, or the program would stop as it opened the file.
+- A suggestion is offered only after its sign has been written and has fewer lines, and its change has been measured as small.
 
-*The sign's lines*
-- The text that's saved is made from the same lines that the screen is given. That it has them in the same order is only tested.
-- A rule comes straight after a milder one only where one of its lines gives way to that rule. The proof has its own list of which rule is the stricter.
-- Putting the lines in order never makes a sign longer. It may still not be the shortest possible.
-
-**Checked on every call**
-- Each sign's text is read back and compared with the grid before it's shown or saved. The reading code has its own names for rules and days. If the two ever differed, the key would be undone and an error shown, or the program would stop as it opened the file.
-- A suggestion is offered only after its sign has been written and has fewer lines, and its change has been measured as small. That measure is proved to accept just the changes of at most an hour of any day and three hours of the week.
-
-**Only tested**
-- That the words mean to a person what the reading code takes them to mean.
-- The leave-by words. Every day and time, and every length of stay, is read back. On drawn grids, each driver's row is read off the screen and compared with the proved time, and the rows of drivers without a permit are compared with and without exemptions.
-- That approving does what the screen lists, which is read off the smallest window, and that `y` does nothing until the suggestion has been drawn, even if it was typed during a slow key. The program can't tell when a remote terminal shows what it drew.
-- That the tip row offers `y` just if `y` can take it, that `y` does what the row says, which is read off the smallest window, and that it does nothing if the window cuts off its hours or its rule.
-- That `y` takes a tip just if its row has been up for a second, with the same grid and no other `y`. Drawn keys at drawn speeds are compared with a model.
-- That Alt and a character does just what Esc does. Every printable ASCII character is tried in the editor, in a suggestion's view and at the question about quitting.
-- That the warning is drawn and stays up, and that `s` does nothing until half a second after it has been drawn. Two windows and edits by hand take drawn turns on one file, and are compared with a model after every key.
-- That the top row shows why a save failed at 80 columns, whatever the reason and the file's name.
-- That her own failed save brings no warning.
-- That a file in a missing folder is refused at the start, and that a pipe or a device is refused without waiting, at the start or at a save.
-- That a rule's lines stay together, and that a sign leaves the order only to save a line. On grids of up to five rules, signs are compared with every order that would put a stricter rule higher.
-- That no line of a sign could be left out.
-- That signs are short and that suggestions are found. Both are searches, which can miss the best answer. A test puts a small slip in 150 ordinary curbs, and expects a suggestion that wins back any line that it costs.
-- That a failing disk or a power cut leaves the old sign or the new one, and that `q` then asks first unless the file holds her sign.
-- The rest of the keys, and of what's drawn.
+`stet prove --list-claims` prints each claim in full, and `stet test --scripts` runs the tests.

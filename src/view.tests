@@ -1,10 +1,25 @@
 // What holds of the whole view, whatever the keys.
 import io
 import system { FakeDisk }
-import ./screens { sign_on }
-import ./window { Window, down, early_wednesday, end, escape, home, left, right, screen_after, up }
+import ./screens { row, sign_on }
+import ./window {
+  Window, down, early_wednesday, end, escape, home, left, right, screen_after, smallest, up,
+}
 
 with Fs, Disk, FileInfo, FileControl = FakeDisk.new()
+
+test "the example in README.md runs as it's shown" {
+  var window = Window.open("elm-street.txt", smallest)
+  window.press("tttt {right.repeat(17)}{down.repeat(4)}p")
+  expect window.sign() == "2 HR PAID PARKING: MON-FRI, 9AM-6PM\n"
+  window.press(" {left.repeat(3)}{up.repeat(4)}n{left.repeat(2)}")
+  expect window.screen.contains("Arriving MON 3PM: 2 HR PAID PARKING")
+  expect row(window.screen, "Paying") == "Paying Leave by MON 4PM 1h NO PARKING begins"
+  window.press("sq")
+  expect window.has_quit()
+  expect io.read_text("elm-street.txt")
+    == "NO PARKING: MON-FRI, 4PM-6PM\n2 HR PAID PARKING: MON-FRI, 9AM-4PM\n"
+}
 
 test "a tiny window is drawn as far as it goes" {
   var window = Window.blank((each(1, 5, 40), each(1, 3, 10)))

@@ -7,7 +7,7 @@ None.
 1. Every sign that the program writes opens again as exactly my grid, with every limit and exemption, even where a period crosses midnight or the end of the week. Every line of a file that opens is true of some half hour of my grid.
 2. A driver who leaves by the time shown never breaks a rule, including one that starts after they arrive, and no driver is told to leave earlier than they have to.
 3. A permit holder is excused from paying or a limit only where the sign says so, and never from no parking or loading. An exemption never makes them leave earlier, and never changes the leave-by time of a driver without a permit.
-4. No rule changes unless I paint it, undo, or approve a change that I was shown. Quick taps of `y`, or holding it down, take one tip at most, and a letter typed with Alt never changes a rule.
+4. No rule changes unless I paint it (which includes `e`), undo, or approve a change that I was shown. Quick taps of `y`, or holding it down, take one tip at most, and a letter typed with Alt never changes a rule.
 5. A suggested change is small, alters only what it lists, and does save a line.
 6. No rule stands below a milder one without need. A sign leaves the strictest-first order only to save a line, and even then a rule comes straight after a milder one only where one of its lines gives way to that rule. Putting a sign in order adds no line to what the search for a short sign found.
 7. The file that I save holds the sign that I see. My save leaves alone a file that isn't a sign, and never replaces another sign until I've been shown a warning about that sign and have asked again. When nothing else has touched the file, one `s` saves it.

@@ -278,3 +278,8 @@ test "what she has read counts only if the window has had room for it ever since
     Turn { resizes_to: :full, burst: :answer },
   ])
 }
+
+test "however long other keys keep the program busy, a y behind them doesn't count" {
+  busy = List.filled(each(1..=5), Turn { burst: :unused_key })
+  play_typist(starts_in_suggestion: each(false, true), busy + [Turn { burst: :answer }])
+}
